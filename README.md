@@ -1,0 +1,3 @@
+# Synthetic Depot Floors
+
+`depot` generates warehouse floors for testing robot traffic control. SPEC.md describes it.

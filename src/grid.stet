@@ -1,0 +1,63 @@
+// Cells, and rectangles that hold a value for each one.
+
+// x counts from the left and y from the top, both from 0.
+pub data Cell { x: Size, y: Size }
+
+pub Cell is Shown {
+  fn text(self) -> Text { "{@x},{@y}" }
+}
+
+pub type Grid<T> {
+  pub readonly width: Size,
+  pub readonly height: Size,
+  pub readonly rows: List<List<T>>,
+}
+  claim @rows.size == @height
+  claim every row in @rows { row.size == @width }
+
+pub fn Grid.filled<T: Plain>(width: Size, height: Size, value: T) -> Grid<T> {
+  Grid { width, height, rows: List.filled(height, List.filled(width, value)) }
+}
+
+pub fn Grid.has(self, cell: Cell) -> Bool { cell.x < @width and cell.y < @height }
+
+pub fn Grid.at<T: Plain>(self, cell: Cell) -> T {
+  require @has(cell)
+
+  @rows[cell.y][cell.x]
+}
+
+pub fn Grid.set<T: Plain>(edit self, cell: Cell, value: T) {
+  require @has(cell)
+
+  @rows[cell.y][cell.x] = value
+}
+
+// Returns every cell in reading order: row by row, from the top left.
+pub fn Grid.cells(self) -> List<Cell> {
+  claim every cell: Cell { result.has(cell) == @has(cell) }
+  claim result.all_distinct(cell => cell)
+  claim result.size == @width * @height
+
+  var cells = List<Cell>()
+  for y in 0..@height {
+    invariant every cell: Cell { cells.has(cell) == (cell.x < @width and cell.y < y) }
+    invariant cells.all_distinct(cell => cell) and cells.size == @width * y
+
+    for x in 0..@width {
+      invariant every cell: Cell {
+        cells.has(cell) == (cell.x < @width and cell.y < y or cell.x < x and cell.y == y)
+      }
+
+      invariant cells.all_distinct(cell => cell) and cells.size == @width * y + x
+
+      cells.push(Cell { x, y })
+    }
+  }
+
+  cells
+}
+
+test "cells are listed in reading order" {
+  expect "{Grid.filled(3, 2, false).cells()}" == "[0,0, 1,0, 2,0, 0,1, 1,1, 2,1]"
+}

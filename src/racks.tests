@@ -1,0 +1,29 @@
+type Small = Int where 1 <= it <= 30
+
+fn rack_count(tiles: Grid<Tile>) -> Int { tiles.rows.sum(row => row.count(tile => tile == :rack)) }
+
+test "the density is met to the nearest cell" (
+  seed: u64,
+  width: Small,
+  height: Small,
+  density: Percent,
+) {
+  racks = rack_count(cluster(seed, width, height, density))
+  expect (racks * 100 - width * height * density).abs() <= 50
+}
+
+test "racks come in blobs" (seed: u64) {
+  // If racks were scattered, half of the side-by-side pairs would differ.
+  tiles = cluster(seed, 40, 40, 50)
+  var changes = 0
+  for y in 0..40 {
+    for x in 1..40 { changes += Int(tiles.rows[y][x] != tiles.rows[y][x - 1]) }
+  }
+
+  expect changes < 40 * 39 / 4
+}
+
+test "each seed has its own racks" {
+  expect cluster(1, 20, 20, 40) == cluster(1, 20, 20, 40)
+  expect cluster(1, 20, 20, 40) != cluster(2, 20, 20, 40)
+}
