@@ -1,6 +1,7 @@
 // Generates a whole floor from a recipe.
 import ./grid { Grid }
-import ./racks { Percent, Tile }
+import ./racks { Percent, Tile, is_aisle }
+import ./stations { Station }
 
 // An IdMap holds no more values than this, and every cell may be an aisle.
 pub const max_cells = 4_294_967_295
@@ -8,10 +9,26 @@ pub const max_cells = 4_294_967_295
 pub type Side = Int where 1 <= it <= max_cells
 
 // Everything that decides a floor.
-pub data Recipe { seed: u64, width: Side, height: Side, density: Percent }
+pub data Recipe {
+  seed: u64,
+  width: Side,
+  height: Side,
+  density: Percent,
+  picking: Size,
+  charging: Size,
+}
 
-pub type Floor { pub readonly recipe: Recipe, pub readonly tiles: Grid<Tile> }
+pub type Floor {
+  pub readonly recipe: Recipe,
+  pub readonly tiles: Grid<Tile>,
+  pub readonly stations: List<Station>,
+}
+  // No station is on a rack, and no two share a cell.
+  claim every station in @stations { is_aisle(@tiles, station.cell) }
+  claim @stations.all_distinct(station => station.cell)
 
 pub fn generate(recipe: Recipe) -> Floor {
-  Floor { recipe, tiles: racks.cluster(recipe.seed, recipe.width, recipe.height, recipe.density) }
+  tiles = racks.cluster(recipe.seed, recipe.width, recipe.height, recipe.density)
+  placed = stations.place(recipe.seed, tiles, recipe.picking, recipe.charging)
+  Floor { recipe, tiles, stations: placed }
 }

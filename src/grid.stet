@@ -7,6 +7,9 @@ pub Cell is Shown {
   fn text(self) -> Text { "{@x},{@y}" }
 }
 
+// True if a robot can move from one to the other in a step. It can't move diagonally.
+pub spec fn touches(a: Cell, b: Cell) -> Bool { (a.x - b.x).abs() + (a.y - b.y).abs() == 1 }
+
 pub type Grid<T> {
   pub readonly width: Size,
   pub readonly height: Size,
@@ -31,6 +34,23 @@ pub fn Grid.set<T: Plain>(edit self, cell: Cell, value: T) {
   require @has(cell)
 
   @rows[cell.y][cell.x] = value
+}
+
+pub fn Grid.is_on_edge(self, cell: Cell) -> Bool {
+  cell.x == 0 or cell.y == 0 or cell.x == @width - 1 or cell.y == @height - 1
+}
+
+pub fn Grid.neighbors(self, cell: Cell) -> List<Cell> {
+  require @has(cell)
+  claim every other: Cell { result.has(other) == (@has(other) and touches(cell, other)) }
+
+  var neighbors = List<Cell>()
+  if cell.y > 0 { neighbors.push(Cell { ..cell, y: cell.y - 1 }) }
+  if cell.x > 0 { neighbors.push(Cell { ..cell, x: cell.x - 1 }) }
+  if cell.x + 1 < @width { neighbors.push(Cell { ..cell, x: cell.x + 1 }) }
+  if cell.y + 1 < @height { neighbors.push(Cell { ..cell, y: cell.y + 1 }) }
+
+  neighbors
 }
 
 // Returns every cell in reading order: row by row, from the top left.

@@ -4,18 +4,21 @@ import ./floor { Floor }
 pub fn render(floor: Floor) -> Text {
   recipe = floor.recipe
   var text = "floor seed {recipe.seed} width {recipe.width} height {recipe.height}"
-  text.add(" density {recipe.density}\n")
-  add_rows(edit text, floor)
+  text.add(" density {recipe.density} picking {recipe.picking} charging {recipe.charging}\n")
+  for row in map_rows(floor) { text.add("row {row.utf8_lossy()}\n") }
+
+  for station in floor.stations {
+    text.add("station {station.name()} {station.kind.name} at {station.cell}\n")
+  }
+
   text
 }
 
-fn add_rows(edit text: Text, floor: Floor) {
-  for row in floor.tiles.rows {
-    text.add("row ")
-    for tile in row {
-      text.push(if tile == :rack { '#' } else { '.' })
-    }
-
-    text.add("\n")
+fn map_rows(floor: Floor) -> List<List<u8>> {
+  var rows = floor.tiles.rows.map(row => row.map(tile => if tile == :rack { u8('#') } else { '.' }))
+  for station in floor.stations {
+    rows[station.cell.y][station.cell.x] = station.kind.letter[0]
   }
+
+  rows
 }

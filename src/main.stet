@@ -11,18 +11,31 @@ data Options {
   width: Side = 48,       // cells from left to right
   height: Side = 32,      // cells from top to bottom
   density: Percent = 40,  // percent of the cells that get a rack
+  picking: Size = 6,      // how many picking stations
+  charging: Size = 3,     // how many charging stations
 } where width <= max_cells / height, "a floor can't have more than 4,294,967,295 cells"
 
 Options is cli.Cli
 
 fn Options.recipe(self) -> Recipe {
-  Recipe { seed: @seed, width: @width, height: @height, density: @density }
+  Recipe {
+    seed: @seed,
+    width: @width,
+    height: @height,
+    density: @density,
+    picking: @picking,
+    charging: @charging,
+  }
+}
+
+fn run(options: Options) {
+  text = listing.render(floor.generate(options.recipe()))
+  io.with_stdout(add => add(text))
 }
 
 fn main() -> u8 {
   options = cli.read<Options>("depot") catch e { return cli.report(e) }
-  text = listing.render(floor.generate(options.recipe()))
-  io.with_stdout(add => add(text)) catch e { return io.report(1, "depot: {e}") }
+  run(options) catch e { return io.report(1, "depot: {e}") }
 
   0
 }

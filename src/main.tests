@@ -4,9 +4,25 @@ import server/scenarios { CommandResult, run_command }
 fn with_tool(scene: fn()) { scenarios.run(main, autostart: false, scene) }
 
 test "prints a floor" with scenarios {
+  expected = """
+    floor seed 1 width 3 height 2 density 0 picking 1 charging 1
+    row C.P
+    row ...
+    station P1 picking at 2,0
+    station C1 charging at 0,0
+    """
   with_tool(() => {
-    expect run_command("--width 3 --height 2 --density 0")
-      == CommandResult { stdout: "floor seed 1 width 3 height 2 density 0\nrow ...\nrow ...\n" }
+    expect run_command("--width 3 --height 2 --density 0 --picking 1 --charging 1")
+      == CommandResult { stdout: "{expected}\n" }
+  })
+}
+
+test "refuses stations that don't fit" with scenarios {
+  with_tool(() => {
+    expect run_command("--density 100") == CommandResult {
+      exit_code: 1,
+      stderr: "depot: too many stations: the floor's aisles have room for 0\n",
+    }
   })
 }
 

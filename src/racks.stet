@@ -5,6 +5,18 @@ import ./grid { Cell, Grid }
 pub type Tile = rack | aisle
 pub type Percent = Int where 0 <= it <= 100
 
+pub fn is_aisle(tiles: Grid<Tile>, cell: Cell) -> Bool {
+  tiles.has(cell) and tiles.at(cell) == :aisle
+}
+
+// Returns the aisle cells in reading order.
+pub fn aisles(tiles: Grid<Tile>) -> List<Cell> {
+  claim every cell: Cell { result.has(cell) == is_aisle(tiles, cell) }
+  claim result.all_distinct(cell => cell)
+
+  tiles.cells().filter(cell => is_aisle(tiles, cell))
+}
+
 // This is about the distance in cells from one blob of racks to the next.
 const blob_spacing = 11.0
 

@@ -1,0 +1,30 @@
+import ./drawings { tiles_of }
+
+fn spots(stations: [Station], kind: Kind) -> Set<Text> {
+  Set.of(stations.filter(station => station.kind == kind).map(station => "{station.cell}"))
+}
+
+test "chargers go on the wall, and picking stations beside a rack" (seed: u64) {
+  stations = place(seed, tiles_of(".....|.....|..#..|.....|....."), 4, 3)
+  expect spots(stations, :picking) == Set.of<Text>(["2,1", "1,2", "3,2", "2,3"])
+  for station in stations[4..] { expect station.cell.x is 0 | 4 or station.cell.y is 0 | 4 }
+
+  expect stations.map(station => station.name()).join(" ") == "P1 P2 P3 P4 C1 C2 C3"
+}
+
+test "picking stations aren't drawn to the wall as chargers are" {
+  // Five cells are beside this rack, and two of them are on the wall.
+  tiles = tiles_of("..#..|..#..|.....|.....")
+  chosen = Set.of(List.filled_by(100, seed => place(u64(seed), tiles, 1, 0)[0].cell))
+  expect chosen.size == 5
+}
+
+test "other aisle cells are used when the best ones run out" (seed: u64) {
+  stations = place(seed, tiles_of("#####|#...#|#...#|#...#|#####"), 7, 2)
+  expect spots(stations, :picking).union(spots(stations, :charging)).size == 9
+}
+
+test "stations that don't fit are refused" {
+  expect place(1, tiles_of("#.|.#"), 2, 1) fails TooFewAisles { aisles: 2 }
+  expect place(1, tiles_of("#"), 0, 0).is_empty()
+}
