@@ -1,0 +1,87 @@
+// Defines, for claims, what it means for a robot to be able to get somewhere.
+import ./grid { Cell, Grid, touches }
+import ./racks { Tile, is_aisle }
+
+pub spec data Route { cells: List<Cell> }
+
+// True if these cells go from one to the other, a step at a time.
+pub spec fn leads(cells: [Cell], from: Cell, to: Cell) -> Bool {
+  cells.size > 0
+    and cells[0] == from
+    and cells[cells.size - 1] == to
+    and every i in 1..cells.size { touches(cells[i - 1], cells[i]) }
+}
+
+// True if a robot can get from one cell to the other through aisles.
+pub spec fn can_reach(tiles: Grid<Tile>, from: Cell, to: Cell) -> Bool {
+  any route: Route {
+    leads(route.cells, from, to) and every cell in route.cells { is_aisle(tiles, cell) }
+  }
+}
+
+// True if each cell after the first touches an earlier one. That's easy for a loop to keep true,
+// and the lemmas below show that it makes the area connected.
+pub spec fn is_grown(area: [Cell]) -> Bool {
+  every i in 1..area.size {
+    any j in 0..i { touches(area[j], area[i]) }
+  }
+}
+
+// Returns a route between two positions of a grown area, by stepping back from the later one.
+spec fn route_between(area: [Cell], from: Int, to: Int) -> [Cell] {
+  require is_grown(area), 0 <= from < area.size, 0 <= to < area.size
+  decreases from + to
+  claim leads(result, area[from], area[to])
+  claim every cell in result { area.has(cell) }
+
+  if from == to { return [area[from]] }
+  later = max(from, to)
+  earlier = area[..later].find_where(cell => touches(cell, area[later])) else 0
+  if from > to {
+    [area[from]] + route_between(area, earlier, to)
+  } else {
+    route_between(area, from, earlier) + [area[to]]
+  }
+}
+
+pub proof fn grown_aisles_are_reachable(tiles: Grid<Tile>, area: [Cell], from: Cell, to: Cell) {
+  require is_grown(area), area.has(from), area.has(to)
+  require every cell in area { is_aisle(tiles, cell) }
+  claim can_reach(tiles, from, to)
+
+  route = Route { cells: route_between(area, area.find(from) else 0, area.find(to) else 0) }
+  prove leads(route.cells, from, to) and every cell in route.cells { is_aisle(tiles, cell) }
+}
+
+// True if no aisle leads out of the area.
+pub spec fn is_closed(tiles: Grid<Tile>, area: [Cell]) -> Bool {
+  every cell in area {
+    every next: Cell {
+      if touches(cell, next) and is_aisle(tiles, next) { area.has(next) }
+    }
+  }
+}
+
+pub proof fn no_route_leaves_a_closed_area(tiles: Grid<Tile>, area: [Cell], from: Cell, to: Cell) {
+  require is_closed(tiles, area), area.has(from)
+  claim if can_reach(tiles, from, to) { area.has(to) }
+
+  prove every route: Route {
+    if leads(route.cells, from, to) and every cell in route.cells { is_aisle(tiles, cell) } {
+      area.has(to)
+    }
+  } by {
+    stays_inside(tiles, area, route.cells, route.cells.size - 1)
+  }
+}
+
+proof fn stays_inside(tiles: Grid<Tile>, area: [Cell], cells: [Cell], at: Int) {
+  require is_closed(tiles, area), 0 <= at < cells.size, area.has(cells[0])
+  require every i in 1..cells.size {
+    touches(cells[i - 1], cells[i]) and is_aisle(tiles, cells[i])
+  }
+
+  claim area.has(cells[at])
+
+  if at > 0 { stays_inside(tiles, area, cells, at - 1) }
+}
