@@ -11,11 +11,15 @@ pub fn render(floor: Floor) -> Text {
     text.add("station {station.name()} {station.kind.name} at {station.cell}\n")
   }
 
+  for cell in floor.cleared { text.add("cleared {cell}\n") }
+
   text
 }
 
 fn map_rows(floor: Floor) -> List<List<u8>> {
   var rows = floor.tiles.rows.map(row => row.map(tile => if tile == :rack { u8('#') } else { '.' }))
+  for cell in floor.cleared { rows[cell.y][cell.x] = '+' }
+
   for station in floor.stations {
     rows[station.cell.y][station.cell.x] = station.kind.letter[0]
   }
