@@ -19,6 +19,19 @@ pub spec fn can_reach(tiles: Grid<Tile>, from: Cell, to: Cell) -> Bool {
   }
 }
 
+// True if a robot can get from any cell of the area to any other without leaving it.
+pub spec fn is_connected(area: [Cell]) -> Bool {
+  every from in area {
+    every to in area { can_reach_within(area, from, to) }
+  }
+}
+
+pub spec fn can_reach_within(area: [Cell], from: Cell, to: Cell) -> Bool {
+  any route: Route {
+    leads(route.cells, from, to) and every cell in route.cells { area.has(cell) }
+  }
+}
+
 // True if each cell after the first touches an earlier one. That's easy for a loop to keep true,
 // and the lemmas below show that it makes the area connected.
 pub spec fn is_grown(area: [Cell]) -> Bool {
@@ -42,6 +55,25 @@ spec fn route_between(area: [Cell], from: Int, to: Int) -> [Cell] {
   } else {
     route_between(area, from, earlier) + [area[to]]
   }
+}
+
+pub proof fn grown_area_is_connected(area: [Cell]) {
+  require is_grown(area)
+  claim is_connected(area)
+
+  prove every from in area {
+    every to in area { can_reach_within(area, from, to) }
+  } by {
+    has_route_within(area, from, to)
+  }
+}
+
+proof fn has_route_within(area: [Cell], from: Cell, to: Cell) {
+  require is_grown(area), area.has(from), area.has(to)
+  claim can_reach_within(area, from, to)
+
+  route = Route { cells: route_between(area, area.find(from) else 0, area.find(to) else 0) }
+  prove leads(route.cells, from, to) and every cell in route.cells { area.has(cell) }
 }
 
 pub proof fn grown_aisles_are_reachable(tiles: Grid<Tile>, area: [Cell], from: Cell, to: Cell) {

@@ -1,0 +1,97 @@
+// Splits the aisles into small connected areas, one for each zone.
+import ./grid { Cell, Grid, touches }
+import ./racks { Tile, is_aisle }
+import ./routes { is_connected, is_grown }
+
+// How many vehicles a zone may hold. A vehicle takes up one cell.
+pub type Capacity = Int where it >= 1
+
+// A cell that a growing area could take next.
+data Candidate { cell: Cell, free_neighbors: Int, distance: Int }
+
+// Returns the areas in the reading order of their first cells.
+pub fn split(tiles: Grid<Tile>, capacity: Capacity) -> List<List<Cell>> {
+  claim every cell: Cell { times_listed(result, cell) == Int(is_aisle(tiles, cell)) }
+  claim every area in result { 1 <= area.size <= capacity and is_connected(area) }
+
+  // A cell that an area has taken becomes a rack in this copy, so the aisles left are the free
+  // ones.
+  var free = copy tiles, areas = List<List<Cell>>()
+  aisles = racks.aisles(tiles)
+  for at, start in aisles {
+    invariant every cell: Cell {
+      times_listed(areas, cell) + Int(is_aisle(free, cell)) == Int(is_aisle(tiles, cell))
+    }
+
+    invariant every area in areas { 1 <= area.size <= capacity and is_connected(area) }
+    invariant every cell in aisles[..at] { not is_aisle(free, cell) }
+
+    if not is_aisle(free, start) { continue }
+    area = grow(edit free, start, capacity)
+    proof routes.grown_area_is_connected(area)
+    areas.push(area)
+  }
+
+  areas
+}
+
+pub spec fn times_listed(areas: [List<Cell>], cell: Cell) -> Int {
+  claim result >= 0
+
+  areas.sum(area => area.count_of(cell))
+}
+
+// Takes free cells around `start`, until the area is full or none is left beside it.
+fn grow(edit free: Grid<Tile>, start: Cell, capacity: Capacity) -> List<Cell> {
+  proved require is_aisle(free, start)
+  claim 1 <= result.size <= capacity and result[0] == start and is_grown(result)
+  claim every cell: Cell {
+    result.count_of(cell) + Int(is_aisle(free, cell)) == Int(is_aisle(old free, cell))
+  }
+
+  var area = List<Cell>(), candidates = Heap<Candidate>()
+  area.push(start)
+  free.set(start, :rack)
+  offer_neighbors(edit candidates, free, start, start)
+  while area.size < capacity and candidates.pop(is_better) is some(Candidate { cell, .. }) {
+    invariant 1 <= area.size <= capacity and area[0] == start and is_grown(area)
+    invariant every other: Cell {
+      area.count_of(other) + Int(is_aisle(free, other)) == Int(is_aisle(old free, other))
+    }
+
+    invariant every candidate in candidates.items() {
+      any member in area { touches(member, candidate.cell) }
+    }
+
+    // A cell is offered again each time that a neighbor is taken, so it may have gone already.
+    if not is_aisle(free, cell) { continue }
+    area.push(cell)
+    free.set(cell, :rack)
+    offer_neighbors(edit candidates, free, cell, start)
+  }
+
+  area
+}
+
+fn offer_neighbors(edit candidates: Heap<Candidate>, free: Grid<Tile>, taken: Cell, start: Cell) {
+  claim every candidate in candidates.items() {
+    (old candidates).items().has(candidate) or touches(taken, candidate.cell)
+  }
+
+  for cell in free.neighbors(taken) {
+    invariant every candidate in candidates.items() {
+      (old candidates).items().has(candidate) or touches(taken, candidate.cell)
+    }
+
+    if not is_aisle(free, cell) { continue }
+    free_neighbors = free.neighbors(cell).count(next => is_aisle(free, next))
+    distance = max((cell.x - start.x).abs(), (cell.y - start.y).abs())
+    candidates.push(Candidate { cell, free_neighbors, distance }, is_better)
+  }
+}
+
+// Nooks go first, since one that's left behind ends up as a tiny zone. Nearer cells go next, which
+// keeps zones square. The position settles ties, so that no floor depends on how Heap breaks them.
+fn Candidate.rank(self) -> (Int, Int, Int, Int) { (@free_neighbors, @distance, @cell.y, @cell.x) }
+
+fn is_better(a: Candidate, b: Candidate) -> Bool { a.rank() < b.rank() }

@@ -1,0 +1,32 @@
+import ./drawings { tiles_of }
+
+// Returns the drawing with each area's letter on its cells.
+fn lettered(drawing: Str, capacity: Capacity) -> Text {
+  var rows = drawing.split('|').map(row => copy row.bytes)
+  for index, area in split(tiles_of(drawing), capacity) {
+    for cell in area { rows[cell.y][cell.x] = 'a' + u8(index) }
+  }
+
+  rows.map(row => row.utf8_lossy()).join("|")
+}
+
+test "an open floor is split into squares" {
+  expect lettered("....|....|....|....", 4) == "aabb|aabb|ccdd|ccdd"
+}
+
+test "a corridor is split along its length" {
+  expect lettered(".....|####.|.....", 4) == "aaaab|####b|cccbb"
+}
+
+test "an area doesn't cross a rack or a corner, whatever its capacity" {
+  expect lettered("..#.|##.#", Int.max_value()) == "aa#b|##c#"
+}
+
+test "a capacity of 1 gives each cell its own area" { expect lettered("..|#.", 1) == "ab|#c" }
+
+test "a floor with no aisles has no areas" { expect split(tiles_of("##"), 3).is_empty() }
+
+test "few areas are slivers" {
+  areas = split(racks.cluster(1, 100, 100, 40), 12)
+  expect areas.count(area => area.size <= 2) * 10 < areas.size
+}
