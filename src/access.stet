@@ -61,7 +61,7 @@ pub fn connect(edit tiles: Grid<Tile>, stops: [Cell]) -> Access {
     routes.grown_aisles_are_reachable(tiles, network.cells, from, to)
   }
 
-  Access { network, cleared: cleared.sorted_by(cell => (cell.y, cell.x)) }
+  Access { network, cleared: cleared.sorted_by(cell => cell.reading_order()) }
 }
 
 // Clears the racks on a route that starts in the network, and returns where they were.

@@ -1,9 +1,12 @@
 // Generates a whole floor from a recipe.
 import ./access
 import ./grid { Cell, Grid }
+import ./network { Network }
+import ./partition { Capacity }
 import ./racks { Percent, Tile, is_aisle }
 import ./routes { can_reach }
 import ./stations { Station }
+import ./zoning { Zoning }
 
 // An IdMap holds no more values than this, and every cell may be an aisle.
 pub const max_cells = 4_294_967_295
@@ -16,6 +19,7 @@ pub data Recipe {
   width: Side,
   height: Side,
   density: Percent,
+  capacity: Capacity,
   picking: Size,
   charging: Size,
 }
@@ -25,6 +29,7 @@ pub type Floor {
   pub readonly tiles: Grid<Tile>,
   pub readonly stations: List<Station>,
   pub readonly cleared: List<Cell>,  // racks that were removed to reach a station
+  pub readonly zoning: Zoning,
 }
   // No station is on a rack, and no two share a cell.
   claim every station in @stations { is_aisle(@tiles, station.cell) }
@@ -38,5 +43,18 @@ pub fn generate(recipe: Recipe) -> Floor {
   var tiles = racks.cluster(recipe.seed, recipe.width, recipe.height, recipe.density)
   placed = stations.place(recipe.seed, tiles, recipe.picking, recipe.charging)
   opened = access.connect(edit tiles, placed.map(station => station.cell))
-  Floor { recipe, tiles, stations: placed, cleared: opened.cleared }
+  zoning = zone(tiles, recipe.capacity, placed, opened.network)
+  Floor { recipe, tiles, stations: placed, cleared: opened.cleared, zoning }
+}
+
+// `served` is the aisles that the stations can reach.
+fn zone(tiles: Grid<Tile>, capacity: Capacity, placed: [Station], served: Network) -> Zoning {
+  var zoning = Zoning.new(tiles.width, tiles.height)
+  for area in partition.split(tiles, capacity) {
+    zoning.add_zone(area, capacity, is_sealed: not placed.is_empty() and not served.has(area[0]))
+  }
+
+  for station in placed { zoning.add_station(station) }
+
+  zoning
 }

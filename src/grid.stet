@@ -7,6 +7,9 @@ pub Cell is Shown {
   fn text(self) -> Text { "{@x},{@y}" }
 }
 
+// Returns a key that sorts cells row by row, from the top left.
+pub fn Cell.reading_order(self) -> (Size, Size) { (@y, @x) }
+
 // True if a robot can move from one to the other in a step. It can't move diagonally.
 pub spec fn touches(a: Cell, b: Cell) -> Bool { (a.x - b.x).abs() + (a.y - b.y).abs() == 1 }
 
@@ -53,7 +56,7 @@ pub fn Grid.neighbors(self, cell: Cell) -> List<Cell> {
   neighbors
 }
 
-// Returns every cell in reading order: row by row, from the top left.
+// Returns every cell in reading order.
 pub fn Grid.cells(self) -> List<Cell> {
   claim every cell: Cell { result.has(cell) == @has(cell) }
   claim result.all_distinct(cell => cell)

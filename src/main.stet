@@ -3,16 +3,18 @@ import cli
 import io
 import ./floor { Recipe, Side, max_cells }
 import ./listing
+import ./partition { Capacity }
 import ./racks { Percent }
 
 // Generates a warehouse floor, and prints it as text.
 data Options {
-  seed: u64 = 1,          // the same seed gives the same floor
-  width: Side = 48,       // cells from left to right
-  height: Side = 32,      // cells from top to bottom
-  density: Percent = 40,  // percent of the cells that get a rack
-  picking: Size = 6,      // how many picking stations
-  charging: Size = 3,     // how many charging stations
+  seed: u64 = 1,            // the same seed gives the same floor
+  width: Side = 48,         // cells from left to right
+  height: Side = 32,        // cells from top to bottom
+  density: Percent = 40,    // percent of the cells that get a rack
+  capacity: Capacity = 12,  // how many vehicles a zone may hold, at one to a cell
+  picking: Size = 6,        // how many picking stations
+  charging: Size = 3,       // how many charging stations
 } where width <= max_cells / height, "a floor can't have more than 4,294,967,295 cells"
 
 Options is cli.Cli
@@ -23,6 +25,7 @@ fn Options.recipe(self) -> Recipe {
     width: @width,
     height: @height,
     density: @density,
+    capacity: @capacity,
     picking: @picking,
     charging: @charging,
   }

@@ -5,14 +5,16 @@ fn with_tool(scene: fn()) { scenarios.run(main, autostart: false, scene) }
 
 test "prints a floor" with scenarios {
   expected = """
-    floor seed 1 width 3 height 2 density 0 picking 1 charging 1
+    floor seed 1 width 3 height 2 density 0 capacity 4 picking 1 charging 1
     row C.P
     row ...
     station P1 picking at 2,0
     station C1 charging at 0,0
+    zone 1 capacity 4 cells 0,0 1,0 0,1 1,1 stations C1
+    zone 2 capacity 4 cells 2,0 2,1 stations P1
     """
   with_tool(() => {
-    expect run_command("--width 3 --height 2 --density 0 --picking 1 --charging 1")
+    expect run_command("--width 3 --height 2 --density 0 --capacity 4 --picking 1 --charging 1")
       == CommandResult { stdout: "{expected}\n" }
   })
 }
@@ -33,6 +35,8 @@ test "refuses options that are out of range" with scenarios {
       ("--height -1", "--height"),
       ("--density 101", "--density"),
       ("--density 0.4", "--density"),
+      ("--capacity 0", "--capacity"),
+      ("--picking -1", "--picking"),
       ("--seed -1", "--seed"),
       ("--width 65536 --height 65536", "4,294,967,295 cells"),
     )
