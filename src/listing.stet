@@ -21,6 +21,20 @@ pub fn render(floor: Floor) -> Text {
   text
 }
 
+// Returns one line that counts the zones and stations, and names the racks that were cleared.
+pub fn summary(floor: Floor) -> Text {
+  zones = floor.zoning.zones.size().with_noun("zone", "zones")
+  stations = floor.stations.size.with_noun("station", "stations")
+  cleared = floor.cleared.size.with_noun("rack", "racks")
+  places = if floor.cleared.is_empty() {
+    ""
+  } else {
+    " at {floor.cleared.map(cell => "{cell}").join(" ")}"
+  }
+
+  "{zones}, {stations}, {cleared} cleared{places}"
+}
+
 fn zone_line(zoning: Zoning, id: Id<Zone>) -> Text {
   zone = zoning.zones.at(id)
   var line = "zone {zone.number} capacity {zone.capacity} cells"

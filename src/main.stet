@@ -1,12 +1,13 @@
 // The command line of depot, which generates warehouse floors.
 import cli
 import io
-import ./floor { Recipe, Side, max_cells }
+import ./floor { Floor, Recipe, Side, max_cells }
 import ./listing
 import ./partition { Capacity }
+import ./picture
 import ./racks { Percent }
 
-// Generates a warehouse floor, and prints it as text.
+// Generates a warehouse floor, and prints it as text or saves it as text and SVG.
 data Options {
   seed: u64 = 1,            // the same seed gives the same floor
   width: Side = 48,         // cells from left to right
@@ -15,9 +16,10 @@ data Options {
   capacity: Capacity = 12,  // how many vehicles a zone may hold, at one to a cell
   picking: Size = 6,        // how many picking stations
   charging: Size = 3,       // how many charging stations
+  out: cli.File?,           // the folder to save floor-SEED.txt and floor-SEED.svg in
 } where width <= max_cells / height, "a floor can't have more than 4,294,967,295 cells"
 
-Options is cli.Cli
+Options is cli.Cli { out as "--out FOLDER" }
 
 fn Options.recipe(self) -> Recipe {
   Recipe {
@@ -32,8 +34,20 @@ fn Options.recipe(self) -> Recipe {
 }
 
 fn run(options: Options) {
-  text = listing.render(floor.generate(options.recipe()))
-  io.with_stdout(add => add(text))
+  made = floor.generate(options.recipe())
+  if options.out is some(folder) {
+    io.make_folders(folder.path())
+    save(made, folder.path())
+  } else {
+    io.with_stdout(add => add(listing.render(made)))
+  }
+}
+
+fn save(made: Floor, folder: Path) {
+  name = "floor-{made.recipe.seed}"
+  io.save("{folder}/{name}.txt", listing.render(made))
+  io.save("{folder}/{name}.svg", picture.render(made))
+  Console.print("{name}: {listing.summary(made)}")
 }
 
 fn main() -> u8 {

@@ -1,5 +1,5 @@
 // These tests run the real main on a simulated machine.
-import server/scenarios { CommandResult, run_command }
+import server/scenarios { CommandResult, read_file, run_command, write_file }
 
 fn with_tool(scene: fn()) { scenarios.run(main, autostart: false, scene) }
 
@@ -16,6 +16,24 @@ test "prints a floor" with scenarios {
   with_tool(() => {
     expect run_command("--width 3 --height 2 --density 0 --capacity 4 --picking 1 --charging 1")
       == CommandResult { stdout: "{expected}\n" }
+  })
+}
+
+test "saves a floor as text and SVG, and says which racks it cleared" with scenarios {
+  with_tool(() => {
+    expect run_command("--out new/floors")
+      == CommandResult { stdout: "floor-1: 85 zones, 9 stations, 1 rack cleared at 30,29\n" }
+    expect read_file("new/floors/floor-1.txt") == run_command("").stdout
+    expect read_file("new/floors/floor-1.svg") is some(svg) and svg.ends_with("</svg>\n")
+  })
+}
+
+test "reports a folder that it can't save in" with scenarios {
+  with_tool(() => {
+    write_file("taken", "mine")
+    outcome = run_command("--out taken")
+    expect outcome.exit_code == 1 and outcome.stdout == "" and outcome.stderr.contains("taken")
+    expect read_file("taken") == "mine"
   })
 }
 

@@ -1,0 +1,57 @@
+import ./floor { Recipe, generate }
+
+fn sample(seed: u64) -> Floor {
+  generate(Recipe {
+    seed,
+    width: 30,
+    height: 20,
+    density: 65,
+    capacity: 8,
+    picking: 4,
+    charging: 2,
+  })
+}
+
+test "a zone is drawn on its cells, with a border toward the next zone" {
+  made = generate(Recipe {
+    seed: 1,
+    width: 3,
+    height: 1,
+    density: 0,
+    capacity: 2,
+    picking: 0,
+    charging: 0,
+  })
+
+  svg = render(made)
+  expect svg.contains(`d="M0 0h20v20h-20zM20 0h20v20h-20z"/><path class="border" d="M40 0v20"/>`)
+  expect svg.contains("<title>Zone 2: 1 cell, capacity 2</title>")
+  expect svg.contains(`<text class="number" x="50" y="10" font-size="9">2</text>`)
+}
+
+test "every aisle, station and cleared rack is drawn" {
+  made = sample(each(1, 2, 3))
+  (_, some(map)) = render(made).cut_text(`<g class="zone">`) else panic("no zone was drawn")
+  expect map.count("h20v20h-20z") == 210 + made.cleared.size
+  expect map.count("#cleared") == made.cleared.size
+  for cell in made.cleared {
+    expect map.contains("#cleared' x='{cell.x * 20}' y='{cell.y * 20}'")
+  }
+
+  for station in made.stations {
+    expect map.contains("#{station.kind.name}' x='{station.cell.x * 20}' y='{station.cell.y * 20}'")
+    expect map.contains(">{station.name()}</text>")
+  }
+}
+
+test "sealed zones are gray, and other zones that touch differ in color" {
+  made = sample(each(1, 2, 3))
+  colors = choose_colors(made)
+  for cell in made.tiles.cells() {
+    zone = made.zoning.zone_at(cell) else continue
+    expect (colors[zone.number - 1] == sealed_color) == zone.is_sealed
+    for other in made.tiles.neighbors(cell).filter_map(next => made.zoning.zone_at(next)) {
+      expect other == zone or zone.is_sealed or colors[other.number - 1] != colors[zone.number - 1]
+    }
+  }
+}
