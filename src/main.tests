@@ -22,7 +22,7 @@ test "prints a floor" with scenarios {
 test "saves a floor as text and SVG, and says which racks it cleared" with scenarios {
   with_tool(() => {
     expect run_command("--out new/floors")
-      == CommandResult { stdout: "floor-1: 85 zones, 9 stations, 1 rack cleared at 30,29\n" }
+      == CommandResult { stdout: "floor-1: 86 zones, 9 stations, 1 rack cleared at 30,29\n" }
     expect read_file("new/floors/floor-1.txt") == run_command("").stdout
     expect read_file("new/floors/floor-1.svg") is some(svg) and svg.ends_with("</svg>\n")
   })

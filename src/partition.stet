@@ -90,8 +90,11 @@ fn offer_neighbors(edit candidates: Heap<Candidate>, free: Grid<Tile>, taken: Ce
   }
 }
 
-// Nooks go first, since one that's left behind ends up as a tiny zone. Nearer cells go next, which
-// keeps zones square. The position settles ties, so that no floor depends on how Heap breaks them.
-fn Candidate.rank(self) -> (Int, Int, Int, Int) { (@free_neighbors, @distance, @cell.y, @cell.x) }
+// The lowest rank is taken first. Favoring near cells keeps zones compact, and favoring nooks keeps
+// them from being left behind as tiny zones. The position settles ties, so that no floor depends on
+// how Heap breaks them.
+fn Candidate.rank(self) -> (Int, Int, (Size, Size)) {
+  (@distance + 2 * @free_neighbors, @distance, @cell.reading_order())
+}
 
 fn is_better(a: Candidate, b: Candidate) -> Bool { a.rank() < b.rank() }

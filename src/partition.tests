@@ -26,7 +26,10 @@ test "a capacity of 1 gives each cell its own area" { expect lettered("..|#.", 1
 
 test "a floor with no aisles has no areas" { expect split(tiles_of("##"), 3).is_empty() }
 
-test "few areas are slivers" {
+fn width_of(area: [Cell]) -> Int { Set.of(area.map(cell => cell.x)).size }
+
+test "few areas are slivers or long strips" {
   areas = split(racks.cluster(1, 100, 100, 40), 12)
   expect areas.count(area => area.size <= 2) * 10 < areas.size
+  expect areas.count(area => width_of(area) >= 8) * 15 < areas.size
 }
