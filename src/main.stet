@@ -7,7 +7,9 @@ import ./partition { Capacity }
 import ./picture
 import ./racks { Percent }
 
-// Generates a warehouse floor, and prints it as text or saves it as text and SVG.
+type Count = Int where it >= 1
+
+// Generates warehouse floors, and prints them as text or saves them as text and SVG.
 data Options {
   seed: u64 = 1,            // the same seed gives the same floor
   width: Side = 48,         // cells from left to right
@@ -16,14 +18,18 @@ data Options {
   capacity: Capacity = 12,  // how many vehicles a zone may hold, at one to a cell
   picking: Size = 6,        // how many picking stations
   charging: Size = 3,       // how many charging stations
+  count: Count = 1,         // how many floors, with seeds that go up from --seed
   out: cli.File?,           // the folder to save floor-SEED.txt and floor-SEED.svg in
-} where width <= max_cells / height, "a floor can't have more than 4,294,967,295 cells"
+}
+  where width <= max_cells / height, "a floor can't have more than 4,294,967,295 cells",
+    u64(count - 1) <= u64.max_value() - seed, "--count goes past the largest seed"
 
 Options is cli.Cli { out as "--out FOLDER" }
 
-fn Options.recipe(self) -> Recipe {
+// Returns the recipe for one of the floors, counting from 0.
+fn Options.recipe(self, index: Int) -> Recipe {
   Recipe {
-    seed: @seed,
+    seed: @seed + u64(index),
     width: @width,
     height: @height,
     density: @density,
@@ -34,12 +40,15 @@ fn Options.recipe(self) -> Recipe {
 }
 
 fn run(options: Options) {
-  made = floor.generate(options.recipe())
-  if options.out is some(folder) {
-    io.make_folders(folder.path())
-    save(made, folder.path())
-  } else {
-    io.with_stdout(add => add(listing.render(made)))
+  for index in 0..options.count {
+    made = floor.generate(options.recipe(index))
+    if options.out is some(folder) {
+      // The folder is made after the first floor, so that a refused recipe leaves nothing behind.
+      if index == 0 { io.make_folders(folder.path()) }
+      save(made, folder.path())
+    } else {
+      io.with_stdout(add => add(listing.render(made)))
+    }
   }
 }
 

@@ -28,6 +28,16 @@ test "saves a floor as text and SVG, and says which racks it cleared" with scena
   })
 }
 
+test "each floor of a batch is the one that its seed gives alone" with scenarios {
+  with_tool(() => {
+    (first, second) = (run_command("--seed 8").stdout, run_command("--seed 9").stdout)
+    expect run_command("--seed 8 --count 2").stdout == first + second
+    expect run_command("--seed 8 --count 2 --out floors").stdout.lines().size == 2
+    expect read_file("floors/floor-8.txt") == first and read_file("floors/floor-9.txt") == second
+    expect run_command("--seed 18446744073709551614 --count 2").exit_code == 0
+  })
+}
+
 test "reports a folder that it can't save in" with scenarios {
   with_tool(() => {
     write_file("taken", "mine")
@@ -55,6 +65,8 @@ test "refuses options that are out of range" with scenarios {
       ("--density 0.4", "--density"),
       ("--capacity 0", "--capacity"),
       ("--picking -1", "--picking"),
+      ("--count 0", "--count"),
+      ("--seed 18446744073709551615 --count 2", "past the largest seed"),
       ("--seed -1", "--seed"),
       ("--width 65536 --height 65536", "4,294,967,295 cells"),
     )
