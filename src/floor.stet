@@ -39,8 +39,22 @@ pub type Floor {
     every to in @stations { can_reach(@tiles, from.cell, to.cell) }
   }
 
+// Returns the racks before any are cleared.
+fn Recipe.clustered(self) -> Grid<Tile> { racks.cluster(@seed, @width, @height, @density) }
+
+// Fails if the stations don't fit, which doesn't depend on the seed.
 pub fn generate(recipe: Recipe) -> Floor {
-  var tiles = racks.cluster(recipe.seed, recipe.width, recipe.height, recipe.density)
+  claim fails == (recipe.picking + recipe.charging > racks.aisles(recipe.clustered()).size)
+  claim if succeeds { result.stations.size == recipe.picking + recipe.charging }
+  claim if succeeds {
+    result.stations.count(station => station.kind == :picking) == recipe.picking
+  }
+
+  claim if succeeds {
+    access.are_cleared(recipe.clustered(), result.tiles, result.cleared)
+  }
+
+  var tiles = recipe.clustered()
   placed = stations.place(recipe.seed, tiles, recipe.picking, recipe.charging)
   opened = access.connect(edit tiles, placed.map(station => station.cell))
   zoning = zone(tiles, recipe.capacity, placed, opened.network)
