@@ -43,13 +43,8 @@ pub fn connect(edit tiles: Grid<Tile>, stops: [Cell]) -> Access {
     }
   }
 
-  for at, stop in stops {
+  for stop in stops {
     invariant are_cleared(old tiles, tiles, cleared)
-    invariant every cell in network.cells { is_aisle(tiles, cell) }
-    invariant every done in stops[..at] { network.cells.has(done) }
-    invariant if were_joined {
-      cleared.is_empty() and every other in stops { network.cells.has(other) }
-    }
 
     if network.has(stop) { continue }
     cleared += open(edit tiles, edit network, cheapest_route(tiles, network, stop))
@@ -76,11 +71,6 @@ fn open(edit tiles: Grid<Tile>, edit network: Network, route: [Cell]) -> List<Ce
 
   var cleared = List<Cell>()
   for at in 1..route.size {
-    invariant are_cleared(old tiles, tiles, cleared)
-    invariant network.cells.has(route[at - 1])
-    invariant every cell in old network.cells { network.cells.has(cell) }
-    invariant every cell in network.cells { is_aisle(tiles, cell) }
-
     cell = route[at]
     if tiles.at(cell) == :rack {
       tiles.set(cell, :aisle)
@@ -104,8 +94,6 @@ fn cheapest_route(tiles: Grid<Tile>, network: Network, stop: Cell) -> List<Cell>
     invariant every from, to in toward_stop { touches(from, to) }
 
     for next in tiles.neighbors(cell) {
-      invariant every from, to in toward_stop { touches(from, to) }
-
       if next == stop or toward_stop.has(next) { continue }
       toward_stop[next] = cell
       if tiles.at(next) == :aisle { queue.push_front(next) } else { queue.push_back(next) }

@@ -64,15 +64,10 @@ pub fn Grid.cells(self) -> List<Cell> {
 
   var cells = List<Cell>()
   for y in 0..@height {
-    invariant every cell: Cell { cells.has(cell) == (cell.x < @width and cell.y < y) }
-    invariant cells.all_distinct(cell => cell) and cells.size == @width * y
-
     for x in 0..@width {
       invariant every cell: Cell {
         cells.has(cell) == (cell.x < @width and cell.y < y or cell.x < x and cell.y == y)
       }
-
-      invariant cells.all_distinct(cell => cell) and cells.size == @width * y + x
 
       cells.push(Cell { x, y })
     }

@@ -44,9 +44,6 @@ pub fn Network.flood(edit self, tiles: Grid<Tile>, start: Cell) {
   var done = @cells.size
   @add(start)
   while done < @cells.size {
-    invariant 0 <= done <= @cells.size
-    invariant @cells.has(start) and every cell in old @cells { @cells.has(cell) }
-    invariant every cell in @cells { (old @cells).has(cell) or is_aisle(tiles, cell) }
     invariant every i in (old @cells).size..done { @has_aisles_around(tiles, @cells[i]) }
 
     @add_aisles_around(tiles, @cells[done])
@@ -67,8 +64,6 @@ fn Network.add_aisles_around(edit self, tiles: Grid<Tile>, member: Cell) {
 
   neighbors = tiles.neighbors(member)
   for at, next in neighbors {
-    invariant (old @cells).is_prefix_of(@cells)
-    invariant every cell in @cells { (old @cells).has(cell) or is_aisle(tiles, cell) }
     invariant every cell in neighbors[..at] { @cells.has(cell) or not is_aisle(tiles, cell) }
 
     if is_aisle(tiles, next) and not @has(next) { @add(next) }

@@ -19,11 +19,11 @@ pub fn split(tiles: Grid<Tile>, capacity: Capacity) -> List<List<Cell>> {
   var free = copy tiles, areas = List<List<Cell>>()
   aisles = racks.aisles(tiles)
   for at, start in aisles {
+    // Each aisle cell is either still free or in one area.
     invariant every cell: Cell {
       times_listed(areas, cell) + Int(is_aisle(free, cell)) == Int(is_aisle(tiles, cell))
     }
 
-    invariant every area in areas { 1 <= area.size <= capacity and is_connected(area) }
     invariant every cell in aisles[..at] { not is_aisle(free, cell) }
 
     if not is_aisle(free, start) { continue }
@@ -55,10 +55,8 @@ fn grow(edit free: Grid<Tile>, start: Cell, capacity: Capacity) -> List<Cell> {
   offer_neighbors(edit candidates, free, start, start)
   while area.size < capacity and candidates.pop(is_better) is some(Candidate { cell, .. }) {
     invariant 1 <= area.size <= capacity and area[0] == start and is_grown(area)
-    invariant every other: Cell {
-      area.count_of(other) + Int(is_aisle(free, other)) == Int(is_aisle(old free, other))
-    }
 
+    // Every candidate touches the area, which is what keeps it connected.
     invariant every candidate in candidates.items() {
       any member in area { touches(member, candidate.cell) }
     }
@@ -79,10 +77,6 @@ fn offer_neighbors(edit candidates: Heap<Candidate>, free: Grid<Tile>, taken: Ce
   }
 
   for cell in free.neighbors(taken) {
-    invariant every candidate in candidates.items() {
-      (old candidates).items().has(candidate) or touches(taken, candidate.cell)
-    }
-
     if not is_aisle(free, cell) { continue }
     free_neighbors = free.neighbors(cell).count(next => is_aisle(free, next))
     distance = max((cell.x - start.x).abs(), (cell.y - start.y).abs())

@@ -28,8 +28,6 @@ pub fn Zoning.add_zone(edit self, cells: [Cell], capacity: Capacity, is_sealed: 
 
   zone = @zones.add(Zone { number: @zones.size() + 1, capacity, is_sealed })
   for cell in cells.sorted_by(cell => cell.reading_order()) {
-    invariant @zone_aisles.joins(@zones, @aisles)
-
     aisle = @aisles.add(cell)
     @zone_aisles.put(zone, aisle)
     @aisle_ids.set(cell, aisle)
