@@ -15,3 +15,18 @@
 5. I get the stations that I asked for, none on a rack and no two on one cell.
 6. Racks are cleared only when a station is cut off, and I'm told exactly which ones.
 7. The same options always give me the same floor.
+
+## Other rules
+- Chargers go on the outer wall and picking stations beside a rack. When those cells run out, they go
+  on any aisle cell. They're placed before racks are cleared, so a station's rack may be cleared.
+- A station doesn't block its cell, which belongs to a zone and counts toward its capacity.
+- Stations are joined in the order that they're listed. Each passage clears the fewest racks that
+  join its station to the earlier ones, which may not be the fewest for the whole floor.
+- A zone grows until it's full or has no free aisle beside it, so a few zones have only a cell or two.
+- Zones are numbered in the reading order of their first cells. Their cells and the cleared racks are
+  listed in reading order.
+- A floor with no stations has nothing cleared, and no zone marked as sealed.
+- A floor has at most 4,294,967,295 cells, which is all that the zones can link to. Memory usually
+  runs out well before that.
+- File names have only the seed, so saving replaces that seed's earlier files, whatever their options.
+  Each file is saved whole, the text first. If saving fails, the files before it stay.
