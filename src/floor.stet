@@ -54,6 +54,13 @@ pub fn generate(recipe: Recipe) -> Floor {
     access.are_cleared(recipe.clustered(), result.tiles, result.cleared)
   }
 
+  // Racks are cleared only if a station was cut off.
+  claim if succeeds and not result.cleared.is_empty() {
+    any station in result.stations {
+      not can_reach(recipe.clustered(), result.stations[0].cell, station.cell)
+    }
+  }
+
   var tiles = recipe.clustered()
   placed = stations.place(recipe.seed, tiles, recipe.picking, recipe.charging)
   opened = access.connect(edit tiles, placed.map(station => station.cell))
