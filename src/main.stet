@@ -40,6 +40,13 @@ fn Options.recipe(self, index: Int) -> Recipe {
 }
 
 fn run(options: Options) {
+  // A file is only ever written whole, and none is removed.
+  claim never uses files except [io.make_folders, io.save]
+
+  // A failure to save stops the batch, and is passed on.
+  claim before io.save(_, _, _) { io.save never failed }
+  claim if succeeds { io.save never failed }
+
   for index in 0..options.count {
     made = floor.generate(options.recipe(index))
     if options.out is some(folder) {

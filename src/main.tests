@@ -1,5 +1,8 @@
 // These tests run the real main on a simulated machine.
-import server/scenarios { CommandResult, read_file, run_command, write_file }
+import server/scenarios {
+  CommandResult, check_concurrent, main_host, power_loss, read_file, remove_file, run_command,
+  write_file,
+}
 
 fn with_tool(scene: fn()) { scenarios.run(main, autostart: false, scene) }
 
@@ -47,12 +50,14 @@ test "reports a folder that it can't save in" with scenarios {
   })
 }
 
-test "refuses stations that don't fit" with scenarios {
+test "refuses stations that don't fit, and makes no folder for them" with scenarios {
   with_tool(() => {
-    expect run_command("--density 100") == CommandResult {
+    expect run_command(each("--density 100", "--density 100 --out floors")) == CommandResult {
       exit_code: 1,
       stderr: "depot: too many stations: the floor's aisles have room for 0\n",
     }
+
+    expect not main_host().edit_disk(disk => disk.is_folder("floors"))
   })
 }
 
@@ -74,4 +79,79 @@ test "refuses options that are out of range" with scenarios {
     expect outcome.exit_code == 2 and outcome.stdout == ""
     expect outcome.stderr.contains(message)
   })
+}
+
+// The tests below save this batch over an earlier one with other options.
+const small = "--width 5 --height 4 --picking 1 --charging 1"
+const batch: Text = "{small} --count 2"
+
+// These are in the order that they're saved.
+const batch_files: List<Text> = ["floor-1.txt", "floor-1.svg", "floor-2.txt", "floor-2.svg"]
+
+data Saved { files: List<Text?>, report: List<Text> }
+
+fn files_in(folder: Str) -> List<Text?> { batch_files.map(name => read_file("{folder}/{name}")) }
+
+fn save_batch(options: Str, folder: Str) -> Saved {
+  outcome = run_command("{batch} {options} --out {folder}")
+  files = files_in(folder)
+  expect outcome.exit_code == 0 and files.all(file => file is not none)
+  Saved { files, report: outcome.stdout.lines().map(line => "{line}\n") }
+}
+
+// Expects a run to have stopped at this one of the files, and to have reported just the floors
+// before it.
+fn expect_stop_at(at: Int, outcome: CommandResult, wanted: Saved) {
+  expect outcome.exit_code == 1 and outcome.stderr.contains("floors/{batch_files[at]}")
+  expect outcome.stdout == wanted.report[..at / 2].join("")
+  expect files_in("floors")[..at] == wanted.files[..at]
+}
+
+test "if a file can't be saved, those before it stay and no later one is touched" with scenarios {
+  with_tool(() => {
+    at = each(0..4)
+    (earlier, wanted) = (save_batch("--density 0", "floors"), save_batch("", "wanted"))
+    remove_file("floors/{batch_files[at]}")
+    write_file("floors/{batch_files[at]}/mine", "a folder is in the way")
+
+    expect_stop_at(at, run_command("{batch} --out floors"), wanted)
+    expect read_file("floors/{batch_files[at]}/mine") == "a folder is in the way"
+    expect files_in("floors")[at + 1..] == earlier.files[at + 1..]
+  })
+}
+
+test "a disk that fills up halfway through a file is left with no part of it" with scenarios {
+  with_tool(() => {
+    at = each(0..4)
+    wanted = save_batch("", "wanted")
+    sizes = wanted.files.map(file => (file else "").size)
+    main_host().edit_disk(disk => { disk.free_bytes = sizes[..at].sum() + sizes[at] / 2 })
+
+    expect_stop_at(at, run_command("{batch} --out floors"), wanted)
+    left = main_host().edit_disk(disk => disk.files.keys().filter(path => path.contains("floors/")))
+    expect Set.of(left) == Set.of(batch_files[..at].map(name => "floors/{name}"))
+  })
+}
+
+test "whatever fails, each file is whole, and they're replaced in order" with scenarios {
+  with_tool(() => {
+    (earlier, wanted) = (save_batch("--density 0", "floors"), save_batch("", "wanted"))
+    outcome = simulate(() => run_command("{batch} --out floors"))
+    power_loss()
+
+    files = files_in("floors")
+    replaced = wanted.files.count(file => files.has(file))
+    expect files == wanted.files[..replaced] + earlier.files[replaced..]
+
+    // A floor is reported only once it's safe, and only a finished batch exits with 0.
+    reported = outcome.stdout.lines().size
+    expect outcome.stdout == wanted.report[..reported].join("") and 2 * reported <= replaced
+    expect outcome.exit_code != 0 or reported == 2
+
+    expect save_batch("", "floors") == wanted
+  })
+}
+
+test "two batches can save the same floor in one folder at once" with scenarios {
+  with_tool(() => check_concurrent("{batch} --out floors", "{small} --seed 2 --out floors"))
 }
