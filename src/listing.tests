@@ -1,57 +1,9 @@
-// Reads a floor's text back as a user would, and checks SPEC.md's rules on it. The reader and the
-// checks share no code with the generator.
+// Checks the rules in SPEC.md and NOTES.md on a floor's text. The checks share no code with the
+// generator.
 import ./floor { Recipe, generate }
 import ./racks { Percent }
 import ./stations { TooFewAisles }
-
-data Spot { x: Int, y: Int }
-data ListedZone { capacity: Int, cells: List<Spot>, stations: List<Text>, is_sealed: Bool }
-
-data Listed {
-  marks: Map<Spot, u8> = Map(),
-  stations: Map<Text, Spot> = Map(),
-  cleared: List<Spot> = [],
-  zones: List<ListedZone> = [],
-}
-
-fn number_in(word: Str) -> Int { word.to_int() else panic("not a number: {word}") }
-
-fn spot_in(word: Str) -> Spot {
-  (x, some(y)) = word.cut(',') else panic("not a cell: {word}")
-  Spot { x: number_in(x), y: number_in(y) }
-}
-
-fn read_back(text: Str) -> Listed {
-  var listed = Listed {}
-  for y, line in text.lines()[1..] {
-    words = line.words().list()
-    match words {
-      ["row", marks] => for x, mark in marks.bytes { listed.marks[Spot { x, y }] = mark }
-      ["station", name, _, "at", cell] => listed.stations[name] = spot_in(cell)
-      ["cleared", cell] => listed.cleared.push(spot_in(cell))
-      ["zone", number, "capacity", capacity, "cells", ..] => {
-        if number_in(number) != listed.zones.size + 1 { panic("out of order: {line}") }
-        listed.zones.push(ListedZone {
-          capacity: number_in(capacity),
-          cells: words.filter(word => word.has(',')).map(word => spot_in(word)),
-          stations: words.filter(word => word[0] is 'P' | 'C').map(word => "{word}"),
-          is_sealed: words.has("sealed"),
-        })
-      }
-      else => panic("unknown line: {line}")
-    }
-  }
-
-  listed
-}
-
-fn Listed.marked(self, wanted: Str) -> Set<Spot> {
-  Set.of(@marks.keys().filter(spot => wanted.has(@marks[spot])))
-}
-
-fn around(spot: Spot) -> List<Spot> {
-  [(1, 0), (-1, 0), (0, 1), (0, -1)].map(((x, y)) => Spot { x: spot.x + x, y: spot.y + y })
-}
+import ./text_reader { Listed, Spot, around, read_back }
 
 fn reached(start: Spot, open: Set<Spot>) -> Set<Spot> {
   var seen = Set.of([start]), waiting: List<Spot> = [start]
@@ -120,11 +72,47 @@ fn check_racks(listed: Listed, recipe: Recipe) {
   expect untouched.marked("#") == listed.marked("#+")
 }
 
+fn is_in_reading_order(spots: [Spot]) -> Bool { spots.map(spot => (spot.y, spot.x)).is_sorted() }
+
+fn check_order(listed: Listed, recipe: Recipe) {
+  expect is_in_reading_order(listed.cleared)
+  expect is_in_reading_order(listed.zones.map(zone => zone.cells[0]))
+  expect listed.zones.all(zone => is_in_reading_order(zone.cells))
+  expect listed.stations.keys()
+    == List.filled_by(recipe.picking, i => "P{i + 1}")
+      + List.filled_by(recipe.charging, i => "C{i + 1}")
+}
+
+// A station is only away from the wall, or from the racks, if no such cell was left for it.
+fn check_placing(listed: Listed, recipe: Recipe) {
+  racks = listed.marked("#+")
+  walls = listed.marked(".PC").filter(spot => {
+    spot.x == 0 or spot.y == 0 or spot.x == recipe.width - 1 or spot.y == recipe.height - 1
+  })
+
+  fronts = listed.marked(".P").filter(spot => around(spot).any(next => racks.has(next)))
+  expect walls.count(spot => listed.marks[spot] == 'C') == min(recipe.charging, walls.size)
+  expect fronts.count(spot => listed.marks[spot] == 'P') == min(recipe.picking, fronts.size)
+}
+
 fn check(recipe: Recipe) -> Listed {
   listed = read_back(render(generate(recipe)))
+  expect listed.options.keys()
+    == ["seed", "width", "height", "density", "capacity", "picking", "charging"]
+  expect listed.options.values() == [
+    "{recipe.seed}",
+    "{recipe.width}",
+    "{recipe.height}",
+    "{recipe.density}",
+    "{recipe.capacity}",
+    "{recipe.picking}",
+    "{recipe.charging}",
+  ]
   check_racks(listed, recipe)
   check_stations(listed, recipe)
+  check_placing(listed, recipe)
   check_zones(listed, recipe.capacity)
+  check_order(listed, recipe)
   listed
 }
 

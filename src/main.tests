@@ -22,6 +22,45 @@ test "prints a floor" with scenarios {
   })
 }
 
+// This pins the noise, the shuffles and the tie-breaks, so that a seed keeps its floor.
+test "prints the floor that README.md shows" with scenarios {
+  expected = """
+    floor seed 3 width 16 height 6 density 55 capacity 12 picking 1 charging 1
+    row ##P...########.C
+    row ##....########..
+    row ##...########...
+    row ...#########....
+    row ...########.....
+    row ...++++++.......
+    station P1 picking at 2,0
+    station C1 charging at 15,0
+    cleared 3,5
+    cleared 4,5
+    cleared 5,5
+    cleared 6,5
+    cleared 7,5
+    cleared 8,5
+    zone 1 capacity 12 cells 2,0 3,0 4,0 5,0 2,1 3,1 4,1 5,1 2,2 3,2 4,2 2,3 stations P1
+    zone 2 capacity 12 cells 14,0 15,0 14,1 15,1 13,2 14,2 15,2 12,3 13,3 14,3 15,3 15,4 stations C1
+    zone 3 capacity 12 cells 0,3 1,3 0,4 1,4 2,4 0,5 1,5 2,5 3,5 4,5 5,5 6,5
+    zone 4 capacity 12 cells 11,4 12,4 13,4 14,4 7,5 8,5 9,5 10,5 11,5 12,5 13,5 14,5
+    zone 5 capacity 12 cells 15,5
+    """
+  with_tool(() => {
+    expect run_command("--seed 3 --width 16 --height 6 --density 55 --picking 1 --charging 1")
+      == CommandResult { stdout: "{expected}\n" }
+  })
+}
+
+test "each option reaches the floor, and has the default that README.md gives" with scenarios {
+  with_tool(() => {
+    given = "--seed 2 --width 9 --height 8 --density 7 --capacity 6 --picking 5 --charging 4"
+    expect run_command(given).stdout.lines()[0] == "floor {given.replace("--", "")}"
+    expect run_command("").stdout.lines()[0]
+      == "floor seed 1 width 48 height 32 density 40 capacity 12 picking 6 charging 3"
+  })
+}
+
 test "saves a floor as text and SVG, and says which racks it cleared" with scenarios {
   with_tool(() => {
     expect run_command("--out new/floors")
