@@ -3,6 +3,7 @@ import server/scenarios {
   CommandResult, check_concurrent, main_host, power_loss, read_file, remove_file, run_command,
   write_file,
 }
+import ./picture_reader { check_picture }
 
 fn with_tool(scene: fn()) { scenarios.run(main, autostart: false, scene) }
 
@@ -67,6 +68,18 @@ test "saves a floor as text and SVG, and says which racks it cleared" with scena
       == CommandResult { stdout: "floor-1: 86 zones, 9 stations, 1 rack cleared at 30,29\n" }
     expect read_file("new/floors/floor-1.txt") == run_command("").stdout
     expect read_file("new/floors/floor-1.svg") is some(svg) and svg.ends_with("</svg>\n")
+  })
+}
+
+test "each saved picture is well formed, and shows the floor in the text beside it" with scenarios {
+  with_tool(() => {
+    expect run_command("--width 40 --height 24 --density 75 --count 2 --out floors").exit_code == 0
+    for seed in 1..=2 {
+      text = read_file("floors/floor-{seed}.txt") else panic("the text wasn't saved")
+      svg = read_file("floors/floor-{seed}.svg") else panic("the picture wasn't saved")
+      expect text.contains("cleared") and text.contains("sealed")
+      check_picture(svg, text)
+    }
   })
 }
 

@@ -1,4 +1,8 @@
 import ./floor { Recipe, generate }
+import ./listing
+import ./picture_reader { check_picture }
+import ./racks { Percent }
+import ./stations { TooFewAisles }
 
 fn sample(seed: u64) -> Floor {
   generate(Recipe {
@@ -54,4 +58,21 @@ test "sealed zones are gray, and other zones that touch differ in color" {
       expect other == zone or zone.is_sealed or colors[other.number - 1] != colors[zone.number - 1]
     }
   }
+}
+
+type Small = Int where 1 <= it <= 16
+type Few = Int where 0 <= it <= 12
+
+test "any picture is well formed, and shows the floor that its text lists" (
+  seed: u64,
+  width: Small,
+  height: Small,
+  density: Percent,
+  capacity: Small,
+  picking: Few,
+  charging: Few,
+) {
+  recipe = Recipe { seed, width, height, density, capacity, picking, charging }
+  made = generate(recipe) catch TooFewAisles { .. } { return }
+  check_picture(render(made), listing.render(made))
 }

@@ -1,0 +1,193 @@
+// Parses a picture as XML, and checks that it shows the floor that a text lists. It shares no code
+// with the generator.
+import xml
+import ./text_reader { Listed, ListedZone, Spot, number_in, read_back }
+
+const cell_size = 20
+const square: Text = "h20v20h-20z"
+
+data Element {
+  name: Text,
+  attributes: Map<Text, Text> = Map(),
+  text: Text = "",
+  children: List<Element> = [],
+}
+
+// Fails unless the picture is well formed.
+fn parse(svg: Str) -> Element {
+  var open: List<Element> = [Element { name: "document" }]
+  for event in xml.read_all(svg, xml.Limits {}) {
+    match event {
+      :open(tag) => {
+        expect tag.uri == "http://www.w3.org/2000/svg"
+        attributes = Map.of(tag.attributes, attribute => (attribute.name, attribute.value))
+        open.push(Element { name: tag.name, attributes })
+      }
+      :text(text) => open[open.size - 1].text.add(text)
+      :close => {
+        closed = open.remove(open.size - 1)
+        open[open.size - 1].children.push(closed)
+      }
+    }
+  }
+
+  open[0].children[0]
+}
+
+fn Element.get(self, attribute: Str) -> Str { @attributes.get(attribute) else "" }
+
+fn Element.number(self, attribute: Str) -> Int { number_in(@get(attribute)) }
+
+fn Element.with_class(self, class: Str) -> List<Element> {
+  @children.filter(child => child.get("class") == class)
+}
+
+fn Element.descendants(self) -> List<Element> {
+  var found = copy @children
+  for child in @children { found += child.descendants() }
+
+  found
+}
+
+// Returns the cell whose top left corner is at this pixel.
+fn spot_at(x: Int, y: Int) -> Spot {
+  if x % cell_size != 0 or y % cell_size != 0 { panic("off the grid: {x} {y}") }
+  Spot { x: x / cell_size, y: y / cell_size }
+}
+
+fn Element.corner(self) -> Spot { spot_at(@number("x"), @number("y")) }
+
+fn Element.center(self) -> Spot {
+  spot_at(@number("x") - cell_size / 2, @number("y") - cell_size / 2)
+}
+
+// Returns where each piece of a path starts, and what it draws from there, in sorted order.
+fn Element.strokes(self) -> List<(Int, Int, Text)> {
+  var strokes = List<(Int, Int, Text)>()
+  for piece in @get("d").split('M').list()[1..] {
+    at = piece.bytes.find_where(byte => byte.is_letter()) else panic("draws nothing: {piece}")
+    (x, some(y)) = piece[..at].cut(' ') else panic("not a point: {piece}")
+    spot = spot_at(number_in(x), number_in(y))
+    strokes.push((spot.y, spot.x, "{piece[at..]}"))
+  }
+
+  strokes.sorted()
+}
+
+// Returns the sides of a zone's cells that face a rack or another zone.
+fn borders_of(zone: ListedZone, listed: Listed) -> List<(Int, Int, Text)> {
+  var borders = List<(Int, Int, Text)>()
+  inside = Set.of(zone.cells)
+  for Spot { x, y } in zone.cells {
+    sides = [
+      (Spot { x: x - 1, y }, y, x, "v20"),
+      (Spot { x: x + 1, y }, y, x + 1, "v20"),
+      (Spot { x, y: y - 1 }, y, x, "h20"),
+      (Spot { x, y: y + 1 }, y + 1, x, "h20"),
+    ]
+    for (beyond, top, left, line) in sides {
+      if listed.marks.has(beyond) and not inside.has(beyond) { borders.push((top, left, "{line}")) }
+    }
+  }
+
+  borders.sorted()
+}
+
+fn check_zones(map: Element, listed: Listed, sealed_color: Str) {
+  shapes = map.with_class("zone")
+  expect shapes.size == listed.zones.size
+  for index, zone in listed.zones {
+    [title, squares, border] = shapes[index].children else panic("a zone has three parts")
+    cells = zone.cells.size.with_noun("cell", "cells")
+    expect title.text == "Zone {index + 1}: {cells}, capacity {zone.capacity}"
+    expect squares.strokes() == zone.cells.map(cell => (cell.y, cell.x, square))
+    expect (squares.get("fill") == sealed_color) == zone.is_sealed
+    expect border.get("class") == "border" and border.strokes() == borders_of(zone, listed)
+  }
+}
+
+// Each zone has its number on a cell with no station, if it has such a cell.
+fn check_numbers(map: Element, listed: Listed) {
+  labels = map.with_class("number")
+  expect labels.map(label => number_in(label.text) - 1)
+    == List
+      .filled_by(listed.zones.size, index => index)
+      .filter(index => listed.zones[index].cells.size > listed.zones[index].stations.size)
+  for label in labels {
+    expect listed.zones[number_in(label.text) - 1].cells.has(label.center())
+    expect listed.marks[label.center()] is '.' | '+'
+  }
+}
+
+fn check_marks(map: Element, listed: Listed) {
+  var expected = listed.cleared.map(cell => ("#cleared", cell))
+  for name, cell in listed.stations {
+    expected.push((if name[0] == 'P' { "#picking" } else { "#charging" }, cell))
+  }
+
+  marks = map.children.filter(child => child.name == "use")
+  expect marks.map(mark => (mark.get("href"), mark.corner())) == expected
+  expect map.with_class("station").map(label => label.text) == listed.stations.keys()
+  expect map.with_class("station").map(label => label.center()) == listed.stations.values()
+}
+
+// The racks are a background that the zones cover, and the marks go on top of the zones.
+fn check_layers(map: Element, width: Int, height: Int) {
+  background = map.children[0]
+  [wall] = map.with_class("wall") else panic("a floor has one wall")
+  expect background.get("fill") == "url(#rack)"
+  for frame in [background, wall] {
+    expect frame.attributes.size == 3
+    expect frame.number("width") == width and frame.number("height") == height
+  }
+
+  zones = map.with_class("zone")
+  expect map.children[1..zones.size + 1] == zones
+  expect map.children[zones.size + 1..].all(child => child == wall or child.name is "use" | "text")
+}
+
+// The page has room for the whole map, and defines each symbol that it uses.
+fn check_page(page: Element, map: Element, width: Int, height: Int) {
+  expect page.name == "svg"
+    and page.get("viewBox") == "0 0 {page.get("width")} {page.get("height")}"
+  expect map.get("transform") == "translate(20 76)"
+  expect page.number("width") >= 20 + width and page.number("height") >= 76 + height
+
+  elements = page.descendants()
+  ids = elements
+    .filter(element => element.attributes.has("id"))
+    .map(element => "{element.get("id")}")
+  expect ids.sorted() == ["charging", "cleared", "picking", "rack"]
+  expect elements.all(element => element.name != "use" or ids.has("{element.get("href")[1..]}"))
+}
+
+pub fn check_picture(svg: Str, text: Str) {
+  (page, listed) = (parse(svg), read_back(text))
+  [header, map] = page.children.filter(child => child.name == "g") else panic("expected two groups")
+  options = listed.options
+  zones = listed.zones.size.with_noun("zone", "zones")
+  expect page.children[0].text == "Depot floor {options["seed"]}"
+  expect header.with_class("caption")[0].text.split_text(" · ").list() == [
+    "Seed {options["seed"]}",
+    "{options["width"]} × {options["height"]}",
+    "{options["density"]}% racks",
+    "{zones} of capacity {options["capacity"]}",
+  ]
+
+  (width, height) =
+    (number_in(options["width"]) * cell_size, number_in(options["height"]) * cell_size)
+  check_page(page, map, width, height)
+  check_layers(map, width, height)
+  check_marks(map, listed)
+  check_numbers(map, listed)
+
+  // In the legend, each swatch comes just before its caption.
+  legend = header.with_class("legend")[0].children
+  at = legend.find_where(entry => entry.text == "sealed zone") else panic("not in the legend")
+  check_zones(map, listed, sealed_color: legend[at - 1].get("fill"))
+}
+
+test "a picture that isn't well formed is refused" {
+  inside = each("<g>", "<g></a>", "<g x=1/>", "<g x='1' x='2'/>", "a & b", "&nbsp;", "</svg><svg>")
+  expect parse("<svg xmlns='http://www.w3.org/2000/svg'>{inside}</svg>") fails xml.ParseError { .. }
+}
