@@ -1,12 +1,15 @@
 // Generates a whole floor from a recipe.
+part lemmas/floor
+
+import idmap { Id }
 import ./access
 import ./grid { Cell, Grid }
 import ./network { Network }
-import ./partition { Capacity }
+import ./partition { Capacity, times_listed }
 import ./racks { Percent, Tile, is_aisle }
-import ./routes { can_reach }
+import ./routes { can_reach, is_connected }
 import ./stations { Station }
-import ./zoning { Zoning }
+import ./zoning { Zone, Zoning }
 
 // An IdMap holds no more values than this, and every cell may be an aisle.
 pub const max_cells = 4_294_967_295
@@ -38,6 +41,23 @@ pub type Floor {
   claim every from in @stations {
     every to in @stations { can_reach(@tiles, from.cell, to.cell) }
   }
+  claim are_aisles_zoned(@tiles, @zoning)
+  claim are_zones_usable(@zoning, @recipe.capacity)
+
+// True if every aisle cell is listed once, in exactly one zone, and no other cell is listed.
+spec fn are_aisles_zoned(tiles: Grid<Tile>, zoning: Zoning) -> Bool {
+  every cell: Cell {
+    zoning.zones.ids().sum(id => zoning.cells_of(id).count_of(cell)) == Int(is_aisle(tiles, cell))
+  }
+}
+
+// True if every zone has this capacity, is within it, and is connected.
+spec fn are_zones_usable(zoning: Zoning, capacity: Capacity) -> Bool {
+  every id in zoning.zones.ids() {
+    cells = zoning.cells_of(id)
+    zoning.zones.at(id).capacity == capacity and 1 <= cells.size <= capacity and is_connected(cells)
+  }
+}
 
 // Returns the racks before any are cleared.
 fn Recipe.clustered(self) -> Grid<Tile> { racks.cluster(@seed, @width, @height, @density) }
@@ -45,6 +65,7 @@ fn Recipe.clustered(self) -> Grid<Tile> { racks.cluster(@seed, @width, @height, 
 // Fails if the stations don't fit, which doesn't depend on the seed.
 pub fn generate(recipe: Recipe) -> Floor {
   claim fails == (recipe.picking + recipe.charging > racks.aisles(recipe.clustered()).size)
+  claim if succeeds { result.recipe == recipe }
   claim if succeeds { result.stations.size == recipe.picking + recipe.charging }
   claim if succeeds {
     result.stations.count(station => station.kind == :picking) == recipe.picking
@@ -70,12 +91,33 @@ pub fn generate(recipe: Recipe) -> Floor {
 
 // `served` is the aisles that the stations can reach.
 fn zone(tiles: Grid<Tile>, capacity: Capacity, placed: [Station], served: Network) -> Zoning {
+  claim are_aisles_zoned(tiles, result) and are_zones_usable(result, capacity)
+
   var zoning = Zoning.new(tiles.width, tiles.height)
-  for area in partition.split(tiles, capacity) {
+  areas = partition.split(tiles, capacity)
+  for at, area in areas {
+    invariant zoning.zones.size() == at
+    invariant every cell: Cell {
+      (zoning.owner_of(cell) is none) == (times_listed(areas[..at], cell) == 0)
+    }
+
+    invariant are_linked(zoning, areas, capacity)
+
+    proof partition.area_is_new(areas, at)
     zoning.add_zone(area, capacity, is_sealed: not placed.is_empty() and not served.has(area[0]))
   }
 
-  for station in placed { zoning.add_station(station) }
+  for station in placed {
+    invariant every cell: Cell {
+      (zoning.owner_of(cell) is none) == (times_listed(areas, cell) == 0)
+    }
 
+    invariant are_linked(zoning, areas, capacity)
+
+    zoning.add_station(station)
+  }
+
+  proof linked_zones_are_usable(zoning, areas, capacity)
+  proof listed_once(tiles, zoning)
   zoning
 }

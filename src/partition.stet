@@ -41,6 +41,17 @@ pub spec fn times_listed(areas: [List<Cell>], cell: Cell) -> Int {
   areas.sum(area => area.count_of(cell))
 }
 
+// If no cell is listed twice, an area repeats none of its own, and none of an earlier area's.
+pub proof fn area_is_new(areas: [List<Cell>], at: Int) {
+  require 0 <= at < areas.size, every cell: Cell { times_listed(areas, cell) <= 1 }
+  claim areas[at].all_distinct(cell => cell)
+  claim every cell in areas[at] { times_listed(areas[..at], cell) == 0 }
+  claim every cell: Cell {
+    (times_listed(areas[..at + 1], cell) == 0)
+      == (times_listed(areas[..at], cell) == 0 and not areas[at].has(cell))
+  }
+}
+
 // Takes free cells around `start`, until the area is full or none is left beside it.
 fn grow(edit free: Grid<Tile>, start: Cell, capacity: Capacity) -> List<Cell> {
   proved require is_aisle(free, start)

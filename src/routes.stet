@@ -76,6 +76,11 @@ proof fn has_route_within(area: [Cell], from: Cell, to: Cell) {
   prove leads(route.cells, from, to) and every cell in route.cells { area.has(cell) }
 }
 
+pub proof fn same_cells_are_connected(area: [Cell], other: [Cell]) {
+  require is_connected(area), every cell: Cell { other.has(cell) == area.has(cell) }
+  claim is_connected(other)
+}
+
 pub proof fn grown_aisles_are_reachable(tiles: Grid<Tile>, area: [Cell], from: Cell, to: Cell) {
   require is_grown(area), area.has(from), area.has(to)
   require every cell in area { is_aisle(tiles, cell) }

@@ -17,25 +17,89 @@ pub type Zoning {
 }
   claim @zone_aisles.joins(@zones, @aisles)
   claim @zone_stations.joins(@zones, @stations)
+  // The grid is an exact index of the aisles, and each of them has a zone.
+  claim every aisle: Id<Cell> {
+    if @aisles.get(aisle) is some(cell) {
+      @aisle_ids.has(cell)
+        and @aisle_ids.at(cell) == aisle
+        and @zone_aisles.owner_of(aisle) is not none
+    }
+  }
+  claim every cell: Cell {
+    if @aisle_ids.has(cell) and @aisle_ids.at(cell) is some(aisle) { @aisles.get(aisle) == cell }
+  }
+  // Zones are numbered in the order that they're listed.
+  claim every index, zone in @zones.values { zone.number == index + 1 }
+
+// Returns the zone that a cell is in, if any.
+pub spec fn Zoning.owner_of(self, cell: Cell) -> Id<Zone>? {
+  if @aisle_ids.has(cell) and @aisle_ids.at(cell) is some(aisle) {
+    @zone_aisles.owner_of(aisle)
+  } else {
+    none
+  }
+}
 
 // Returns a floor of this size with no zones yet.
 pub fn Zoning.new(width: Size, height: Size) -> Zoning {
+  claim result.zones.values.is_empty()
+  claim every cell: Cell { result.owner_of(cell) is none }
+
   Zoning { aisle_ids: Grid.filled<Id<Cell>?>(width, height, none) }
 }
 
-pub fn Zoning.add_zone(edit self, cells: [Cell], capacity: Capacity, is_sealed: Bool) {
-  proved require cells.size <= capacity
+pub fn Zoning.add_zone(
+  edit self,
+  cells: [Cell],
+  capacity: Capacity,
+  is_sealed: Bool,
+) -> ignorable Id<Zone> {
+  proved require cells.size <= capacity and cells.all_distinct(cell => cell)
+  proved require every cell in cells { @owner_of(cell) is none }
+  claim not (old @zones).has(result) and @zones.size() == (old @zones).size() + 1
+  claim every id: Id<Zone> {
+    @zones.get(id)
+      == if id == result {
+        some(Zone { number: @zones.size(), capacity, is_sealed })
+      } else {
+        (old @zones).get(id)
+      }
+  }
+
+  claim every cell: Cell {
+    @owner_of(cell) == if cells.has(cell) { some(result) } else { (old self).owner_of(cell) }
+  }
 
   zone = @zones.add(Zone { number: @zones.size() + 1, capacity, is_sealed })
-  for cell in cells.sorted_by(cell => cell.reading_order()) {
-    aisle = @aisles.add(cell)
-    @zone_aisles.put(zone, aisle)
-    @aisle_ids.set(cell, aisle)
+  sorted = cells.sorted_by(cell => cell.reading_order())
+  proof permutation_distinct(sorted, cells, cell => cell)
+  for at, cell in sorted {
+    invariant every other: Cell {
+      @owner_of(other)
+        == if sorted[..at].has(other) { some(zone) } else { (old self).owner_of(other) }
+    }
+
+    @add_aisle(zone, cell)
   }
+
+  zone
+}
+
+fn Zoning.add_aisle(edit self, zone: Id<Zone>, cell: Cell) {
+  proved require @zones.has(zone) and @owner_of(cell) is none
+  claim every other: Cell {
+    @owner_of(other) == if other == cell { some(zone) } else { (old self).owner_of(other) }
+  }
+
+  aisle = @aisles.add(cell)
+  @zone_aisles.put(zone, aisle)
+  @aisle_ids.set(cell, aisle)
 }
 
 // Links a station to the zone that has its cell.
 pub fn Zoning.add_station(edit self, station: Station) {
+  claim every cell: Cell { @owner_of(cell) == (old self).owner_of(cell) }
+
   zone = @id_at(station.cell) else panic("a station is on an aisle, and every aisle has a zone")
   @zone_stations.put(zone, @stations.add(station))
 }
@@ -43,10 +107,17 @@ pub fn Zoning.add_station(edit self, station: Station) {
 fn Zoning.id_at(self, cell: Cell) -> Id<Zone>? { @zone_aisles.owner_of(try @aisle_ids.at(cell)) }
 
 // Returns none for a rack.
-pub fn Zoning.zone_at(self, cell: Cell) -> Zone? { @zones.at(try @id_at(cell)) }
+pub fn Zoning.zone_at(self, cell: Cell) -> Zone? {
+  claim result == if @owner_of(cell) is some(id) { @zones.get(id) } else { none }
+
+  @zones.at(try @id_at(cell))
+}
 
 // Returns a zone's cells in reading order.
 pub fn Zoning.cells_of(self, zone: Id<Zone>) -> List<Cell> {
+  claim every cell: Cell { result.has(cell) == (@owner_of(cell) == zone) }
+  claim result.all_distinct(cell => cell)
+
   @zone_aisles.members_of(zone).map(aisle => @aisles.at(aisle))
 }
 
