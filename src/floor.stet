@@ -43,6 +43,7 @@ pub type Floor {
   }
   claim are_aisles_zoned(@tiles, @zoning)
   claim are_zones_usable(@zoning, @recipe.capacity)
+  claim are_stations_zoned(@stations, @zoning)
 
 // True if every aisle cell is listed once, in exactly one zone, and no other cell is listed.
 spec fn are_aisles_zoned(tiles: Grid<Tile>, zoning: Zoning) -> Bool {
@@ -56,6 +57,16 @@ spec fn are_zones_usable(zoning: Zoning, capacity: Capacity) -> Bool {
   every id in zoning.zones.ids() {
     cells = zoning.cells_of(id)
     zoning.zones.at(id).capacity == capacity and 1 <= cells.size <= capacity and is_connected(cells)
+  }
+}
+
+// True if each zone lists the stations that are on its cells, once each, and no others.
+spec fn are_stations_zoned(placed: [Station], zoning: Zoning) -> Bool {
+  every id in zoning.zones.ids() {
+    zoning.stations_of(id).all_distinct(station => station.cell) and every station: Station {
+      zoning.stations_of(id).has(station)
+        == (placed.has(station) and zoning.cells_of(id).has(station.cell))
+    }
   }
 }
 
@@ -91,7 +102,10 @@ pub fn generate(recipe: Recipe) -> Floor {
 
 // `served` is the aisles that the stations can reach.
 fn zone(tiles: Grid<Tile>, capacity: Capacity, placed: [Station], served: Network) -> Zoning {
+  proved require every station in placed { is_aisle(tiles, station.cell) }
+  proved require placed.all_distinct(station => station.cell)
   claim are_aisles_zoned(tiles, result) and are_zones_usable(result, capacity)
+  claim are_stations_zoned(placed, result)
 
   var zoning = Zoning.new(tiles.width, tiles.height)
   areas = partition.split(tiles, capacity)
@@ -107,7 +121,8 @@ fn zone(tiles: Grid<Tile>, capacity: Capacity, placed: [Station], served: Networ
     zoning.add_zone(area, capacity, is_sealed: not placed.is_empty() and not served.has(area[0]))
   }
 
-  for station in placed {
+  for at, station in placed {
+    invariant zoning.stations.values == placed[..at]
     invariant every cell: Cell {
       (zoning.owner_of(cell) is none) == (times_listed(areas, cell) == 0)
     }

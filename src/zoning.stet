@@ -10,7 +10,7 @@ pub data Zone { number: Int, capacity: Capacity, is_sealed: Bool }
 pub type Zoning {
   pub readonly zones: IdMap<Zone> = IdMap.new(),
   aisles: IdMap<Cell> = IdMap.new(),
-  stations: IdMap<Station> = IdMap.new(),
+  pub readonly stations: IdMap<Station> = IdMap.new(),
   zone_aisles: Groups<Zone, Cell> = Groups.new(),
   zone_stations: Groups<Zone, Station> = Groups.new(),
   aisle_ids: Grid<Id<Cell>?>,
@@ -28,6 +28,15 @@ pub type Zoning {
   claim every cell: Cell {
     if @aisle_ids.has(cell) and @aisle_ids.at(cell) is some(aisle) { @aisles.get(aisle) == cell }
   }
+  // Each station is there once, and is linked to the zone that has its cell.
+  claim @stations.values.all_distinct(station => station.cell)
+  claim every id: Id<Station> {
+    if @stations.get(id) is some(station) {
+      @aisle_ids.has(station.cell)
+        and @aisle_ids.at(station.cell) is some(aisle)
+        and @zone_stations.owner_of(id) == @zone_aisles.owner_of(aisle)
+    }
+  }
   // Zones are numbered in the order that they're listed.
   claim every index, zone in @zones.values { zone.number == index + 1 }
 
@@ -42,7 +51,7 @@ pub spec fn Zoning.owner_of(self, cell: Cell) -> Id<Zone>? {
 
 // Returns a floor of this size with no zones yet.
 pub fn Zoning.new(width: Size, height: Size) -> Zoning {
-  claim result.zones.values.is_empty()
+  claim result.zones.values.is_empty() and result.stations.values.is_empty()
   claim every cell: Cell { result.owner_of(cell) is none }
 
   Zoning { aisle_ids: Grid.filled<Id<Cell>?>(width, height, none) }
@@ -98,6 +107,9 @@ fn Zoning.add_aisle(edit self, zone: Id<Zone>, cell: Cell) {
 
 // Links a station to the zone that has its cell.
 pub fn Zoning.add_station(edit self, station: Station) {
+  proved require @owner_of(station.cell) is not none
+  proved require every other in @stations.values { other.cell != station.cell }
+  claim @stations.values == old @stations.values + [station]
   claim every cell: Cell { @owner_of(cell) == (old self).owner_of(cell) }
 
   zone = @id_at(station.cell) else panic("a station is on an aisle, and every aisle has a zone")
@@ -122,6 +134,13 @@ pub fn Zoning.cells_of(self, zone: Id<Zone>) -> List<Cell> {
 }
 
 pub fn Zoning.stations_of(self, zone: Id<Zone>) -> List<Station> {
+  claim every station: Station {
+    result.has(station) == (@stations.values.has(station) and @owner_of(station.cell) == zone)
+  }
+
+  claim result.all_distinct(station => station.cell)
+
+  prove every at, station in @stations.values { @stations.get(@stations.id_at(at)) == station }
   @zone_stations.members_of(zone).map(station => @stations.at(station))
 }
 
