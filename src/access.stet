@@ -2,7 +2,7 @@
 import ./grid { Cell, Grid, touches }
 import ./network { Network }
 import ./racks { Tile, is_aisle }
-import ./routes { can_reach, leads }
+import ./routes { can_reach, is_closed, leads }
 
 // `network` is the aisles that the stations can reach, and `cleared` is in reading order.
 pub data Access { network: Network, cleared: List<Cell> }
@@ -18,6 +18,13 @@ pub spec fn are_cleared(before: Grid<Tile>, after: Grid<Tile>, cleared: [Cell]) 
     }
 }
 
+// True if these cells are just the ones that each stop can reach.
+pub spec fn is_network_of(tiles: Grid<Tile>, stops: [Cell], cells: [Cell]) -> Bool {
+  is_closed(tiles, cells) and every stop in stops {
+    every cell: Cell { can_reach(tiles, stop, cell) == cells.has(cell) }
+  }
+}
+
 // Joins each stop to the ones before it, by a route that clears as few racks as possible.
 pub fn connect(edit tiles: Grid<Tile>, stops: [Cell]) -> Access {
   proved require every stop in stops { is_aisle(tiles, stop) }
@@ -25,6 +32,7 @@ pub fn connect(edit tiles: Grid<Tile>, stops: [Cell]) -> Access {
     every to in stops { can_reach(tiles, from, to) }
   }
 
+  claim is_network_of(tiles, stops, result.network.cells)
   claim are_cleared(old tiles, tiles, result.cleared)
   claim if every stop in stops { can_reach(old tiles, stops[0], stop) } {
     result.cleared.is_empty()
@@ -45,15 +53,16 @@ pub fn connect(edit tiles: Grid<Tile>, stops: [Cell]) -> Access {
 
   for stop in stops {
     invariant are_cleared(old tiles, tiles, cleared)
+    invariant is_closed(tiles, network.cells)
 
     if network.has(stop) { continue }
     cleared += open(edit tiles, edit network, cheapest_route(tiles, network, stop))
   }
 
-  prove every from in stops {
-    every to in stops { can_reach(tiles, from, to) }
+  prove every stop in stops {
+    every cell: Cell { can_reach(tiles, stop, cell) == network.cells.has(cell) }
   } by {
-    routes.grown_aisles_are_reachable(tiles, network.cells, from, to)
+    routes.closed_area_is_what_is_reached(tiles, network.cells, stop)
   }
 
   Access { network, cleared: cleared.sorted_by(cell => cell.reading_order()) }
@@ -64,13 +73,17 @@ fn open(edit tiles: Grid<Tile>, edit network: Network, route: [Cell]) -> List<Ce
   proved require route.size > 0 and network.cells.has(route[0])
   proved require every i in 1..route.size { touches(route[i - 1], route[i]) }
   proved require every cell in network.cells { is_aisle(tiles, cell) }
+  proved require is_closed(tiles, network.cells)
   claim are_cleared(old tiles, tiles, result)
+  claim is_closed(tiles, network.cells)
   claim network.cells.has(route[route.size - 1])
   claim every cell in old network.cells { network.cells.has(cell) }
   claim every cell in network.cells { is_aisle(tiles, cell) }
 
   var cleared = List<Cell>()
   for at in 1..route.size {
+    invariant is_closed(tiles, network.cells)
+
     cell = route[at]
     if tiles.at(cell) == :rack {
       tiles.set(cell, :aisle)

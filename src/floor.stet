@@ -44,6 +44,7 @@ pub type Floor {
   claim are_aisles_zoned(@tiles, @zoning)
   claim are_zones_usable(@zoning, @recipe.capacity)
   claim are_stations_zoned(@stations, @zoning)
+  claim are_pockets_sealed(@tiles, @stations, @zoning)
 
 // True if every aisle cell is listed once, in exactly one zone, and no other cell is listed.
 spec fn are_aisles_zoned(tiles: Grid<Tile>, zoning: Zoning) -> Bool {
@@ -66,6 +67,17 @@ spec fn are_stations_zoned(placed: [Station], zoning: Zoning) -> Bool {
     zoning.stations_of(id).all_distinct(station => station.cell) and every station: Station {
       zoning.stations_of(id).has(station)
         == (placed.has(station) and zoning.cells_of(id).has(station.cell))
+    }
+  }
+}
+
+// True if a sealed zone has no cell that a station can reach, and any other zone can be reached
+// all over by every station. With no stations, none is sealed.
+spec fn are_pockets_sealed(tiles: Grid<Tile>, placed: [Station], zoning: Zoning) -> Bool {
+  every id in zoning.zones.ids() {
+    is_sealed = zoning.zones.at(id).is_sealed
+    not (is_sealed and placed.is_empty()) and every station in placed {
+      every cell in zoning.cells_of(id) { can_reach(tiles, station.cell, cell) != is_sealed }
     }
   }
 }
@@ -104,8 +116,9 @@ pub fn generate(recipe: Recipe) -> Floor {
 fn zone(tiles: Grid<Tile>, capacity: Capacity, placed: [Station], served: Network) -> Zoning {
   proved require every station in placed { is_aisle(tiles, station.cell) }
   proved require placed.all_distinct(station => station.cell)
+  proved require access.is_network_of(tiles, placed.map(station => station.cell), served.cells)
   claim are_aisles_zoned(tiles, result) and are_zones_usable(result, capacity)
-  claim are_stations_zoned(placed, result)
+  claim are_stations_zoned(placed, result) and are_pockets_sealed(tiles, placed, result)
 
   var zoning = Zoning.new(tiles.width, tiles.height)
   areas = partition.split(tiles, capacity)
@@ -116,6 +129,7 @@ fn zone(tiles: Grid<Tile>, capacity: Capacity, placed: [Station], served: Networ
     }
 
     invariant are_linked(zoning, areas, capacity)
+    invariant are_marked(zoning, areas, placed, served.cells)
 
     proof partition.area_is_new(areas, at)
     zoning.add_zone(area, capacity, is_sealed: not placed.is_empty() and not served.has(area[0]))
@@ -128,11 +142,13 @@ fn zone(tiles: Grid<Tile>, capacity: Capacity, placed: [Station], served: Networ
     }
 
     invariant are_linked(zoning, areas, capacity)
+    invariant are_marked(zoning, areas, placed, served.cells)
 
     zoning.add_station(station)
   }
 
   proof linked_zones_are_usable(zoning, areas, capacity)
+  proof marked_zones_are_pockets(tiles, zoning, areas, capacity, placed, served.cells)
   proof listed_once(tiles, zoning)
   zoning
 }

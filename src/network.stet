@@ -36,6 +36,7 @@ pub fn Network.flood(edit self, tiles: Grid<Tile>, start: Cell) {
   proved require @cells.is_empty() or any member in @cells { touches(member, start) }
   claim @cells.has(start) and every cell in old @cells { @cells.has(cell) }
   claim every cell in @cells { (old @cells).has(cell) or is_aisle(tiles, cell) }
+  claim every cell in @cells { (old @cells).has(cell) or @has_aisles_around(tiles, cell) }
   claim if (old @cells).is_empty() { routes.is_closed(tiles, @cells) }
 
   if @has(start) { return }

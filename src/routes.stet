@@ -112,6 +112,36 @@ pub proof fn no_route_leaves_a_closed_area(tiles: Grid<Tile>, area: [Cell], from
   }
 }
 
+// A grown area that no aisle leads out of is exactly what a robot in it can reach.
+pub proof fn closed_area_is_what_is_reached(tiles: Grid<Tile>, area: [Cell], from: Cell) {
+  require is_grown(area), is_closed(tiles, area), area.has(from)
+  require every cell in area { is_aisle(tiles, cell) }
+  claim every to: Cell { can_reach(tiles, from, to) == area.has(to) }
+
+  prove every to: Cell { can_reach(tiles, from, to) == area.has(to) } by {
+    no_route_leaves_a_closed_area(tiles, area, from, to)
+    if area.has(to) { grown_aisles_are_reachable(tiles, area, from, to) }
+  }
+}
+
+// Connected aisles are either all inside a closed area, or all outside it.
+pub proof fn connected_aisles_are_on_one_side(tiles: Grid<Tile>, area: [Cell], aisles: [Cell]) {
+  require is_closed(tiles, area), is_connected(aisles)
+  require every cell in aisles { is_aisle(tiles, cell) }
+  claim every from in aisles {
+    every to in aisles { area.has(from) == area.has(to) }
+  }
+
+  prove every from in aisles {
+    every to in aisles {
+      if area.has(from) { area.has(to) }
+    }
+  } by {
+    prove can_reach(tiles, from, to)
+    no_route_leaves_a_closed_area(tiles, area, from, to)
+  }
+}
+
 proof fn stays_inside(tiles: Grid<Tile>, area: [Cell], cells: [Cell], at: Int) {
   require is_closed(tiles, area), 0 <= at < cells.size, area.has(cells[0])
   require every i in 1..cells.size {

@@ -32,3 +32,37 @@ proof fn listed_once(tiles: Grid<Tile>, zoning: Zoning) {
   require every cell: Cell { (zoning.owner_of(cell) is not none) == is_aisle(tiles, cell) }
   claim are_aisles_zoned(tiles, zoning)
 }
+
+// True if each zone's sealed mark is right for the first cell of its area.
+spec fn are_marked(zoning: Zoning, areas: [List<Cell>], placed: [Station], served: [Cell]) -> Bool {
+  every id: Id<Zone> {
+    if zoning.zones.get(id) is some(zone) {
+      areas.get(zone.number - 1) is some(area)
+        and area.size > 0
+        and zone.is_sealed == (not placed.is_empty() and not served.has(area[0]))
+    }
+  }
+}
+
+proof fn marked_zones_are_pockets(
+  tiles: Grid<Tile>,
+  zoning: Zoning,
+  areas: [List<Cell>],
+  capacity: Capacity,
+  placed: [Station],
+  served: [Cell],
+) {
+  require are_linked(zoning, areas, capacity), are_marked(zoning, areas, placed, served)
+  require access.is_network_of(tiles, placed.map(station => station.cell), served)
+  require every area in areas { is_connected(area) }
+  require every cell: Cell { (zoning.owner_of(cell) is not none) == is_aisle(tiles, cell) }
+  claim are_pockets_sealed(tiles, placed, zoning)
+
+  prove every id in zoning.zones.ids() {
+    every cell in zoning.cells_of(id) {
+      placed.is_empty() or served.has(cell) != zoning.zones.at(id).is_sealed
+    }
+  } by {
+    routes.connected_aisles_are_on_one_side(tiles, served, areas[zoning.zones.at(id).number - 1])
+  }
+}
