@@ -1,4 +1,7 @@
+import random
 import ./drawings { cells_marked, tiles_of }
+import ./racks { Percent }
+import ./stations
 
 // Returns the racks that are cleared to join the cells marked S.
 fn cleared_in(drawing: Str) -> Text {
@@ -24,23 +27,25 @@ test "a later station joins an earlier one's passage" {
   expect cleared_in("S###S|#####|##S##") == "1,0 2,0 3,0 2,1"
 }
 
-// Finds the fewest racks on a route between opposite corners, by trying every step repeatedly.
-fn fewest_racks(is_rack: [[Bool; 5]; 5]) -> Int {
-  var costs = [[99; 5]; 5]
-  costs[0][0] = 0
-  for _ in 0..25 {
-    for y in 0..5 {
-      for x in 0..5 {
+// Finds the fewest racks on a route between two cells, by trying every step until none helps.
+fn fewest_racks(tiles: Grid<Tile>, from: Cell, to: Cell) -> Int {
+  (width, height) = (tiles.width, tiles.height)
+  var costs = List.filled(height, List.filled(width, width * height)), has_changed = true
+  costs[from.y][from.x] = 0
+  while has_changed {
+    has_changed = false
+    for y in 0..height {
+      for x in 0..width {
         for (from_x, from_y) in [(x - 1, y), (x + 1, y), (x, y - 1), (x, y + 1)] {
-          if 0 <= from_x < 5 and 0 <= from_y < 5 {
-            costs[y][x] = min(costs[y][x], costs[from_y][from_x] + Int(is_rack[y][x]))
-          }
+          if not (0 <= from_x < width and 0 <= from_y < height) { continue }
+          cost = costs[from_y][from_x] + Int(tiles.rows[y][x] == :rack)
+          if cost < costs[y][x] { (costs[y][x], has_changed) = (cost, true) }
         }
       }
     }
   }
 
-  costs[4][4]
+  costs[to.y][to.x]
 }
 
 test "two stations are joined by clearing the fewest racks" (drawn: [[Bool; 5]; 5]) {
@@ -49,6 +54,47 @@ test "two stations are joined by clearing the fewest racks" (drawn: [[Bool; 5]; 
   is_rack[4][4] = false
   var tiles =
     tiles_of(is_rack.map(row => row.map(rack => if rack { "#" } else { "." }).join("")).join("|"))
-  access = connect(edit tiles, [Cell { x: 0, y: 0 }, Cell { x: 4, y: 4 }])
-  expect access.cleared.size == fewest_racks(is_rack)
+  (from, to) = (Cell { x: 0, y: 0 }, Cell { x: 4, y: 4 })
+  fewest = fewest_racks(tiles, from, to)
+  expect connect(edit tiles, [from, to]).cleared.size == fewest
+}
+
+// Adds the stops one at a time. Each has to keep the earlier passages, and be joined by the fewest
+// further racks.
+fn check_passages(tiles: Grid<Tile>, stops: [Cell]) {
+  var before = copy tiles, earlier = List<Cell>()
+  for at, stop in stops {
+    var after = copy tiles
+    cleared = connect(edit after, stops[..at + 1]).cleared
+    expect earlier.all(cell => cleared.has(cell))
+    expect cleared.size - earlier.size == fewest_racks(before, stops[0], stop)
+    expect fewest_racks(after, stops[0], stop) == 0
+    (before, earlier) = (after, cleared)
+  }
+}
+
+type Small = Int where 1 <= it <= 14
+
+test "among scattered racks, each of many stations clears the fewest racks" (
+  seed: u64,
+  width: Small,
+  height: Small,
+  density: Percent,
+  count: Small,
+) {
+  var rng = random.new(seed), tiles = Grid.filled(width, height, Tile.aisle)
+  for cell in tiles.cells() {
+    if rng.below(100) < density { tiles.set(cell, :rack) }
+  }
+
+  stops = List.filled_by(count, _ => Cell { x: rng.below(width), y: rng.below(height) })
+  for stop in stops { tiles.set(stop, :aisle) }
+
+  check_passages(tiles, stops)
+}
+
+test "among blobs of racks, each of many stations clears the fewest racks" {
+  seed: u64 = each(1, 2, 3)
+  tiles = racks.cluster(seed, 48, 32, each(65, 90))
+  check_passages(tiles, stations.place(seed, tiles, 8, 4).map(station => station.cell))
 }
