@@ -6,6 +6,9 @@
   listed with the capacity that was asked for, even one that has fewer cells.
 - **What about a walled-in aisle that has no station?** SPEC.md only clears racks for a station, so
   such a pocket stays as it is. It gets zones like any other aisle, and they're marked as sealed.
+- **Should a rack be put back if a later passage makes a way round it?** SPEC.md doesn't ask for the
+  fewest racks, so here it stays cleared. It's rare: at density 90, it's one of the 18,144 racks
+  that seeds 1 to 300 clear (35,12 of seed 104). Putting it back would change that seed's floor.
 
 ## Rules that must always hold
 1. Every aisle cell is in exactly one zone, and no rack is in any.

@@ -27,6 +27,16 @@ test "a later station joins an earlier one's passage" {
   expect cleared_in("S###S|#####|##S##") == "1,0 2,0 3,0 2,1"
 }
 
+// NOTES.md asks the owner about this.
+test "a rack stays cleared, even if a later passage makes a way round it" {
+  var tiles = tiles_of("###.|.###|#.##")
+  stops = [Cell { x: 0, y: 1 }, Cell { x: 3, y: 0 }, Cell { x: 1, y: 2 }]
+  expect "{connect(edit tiles, stops).cleared}" == "[0,0, 1,0, 2,0, 1,1]"
+
+  tiles.set(Cell { x: 0, y: 0 }, :rack)
+  expect connect(edit tiles, stops).cleared.is_empty()
+}
+
 // Finds the fewest racks on a route between two cells, by trying every step until none helps.
 fn fewest_racks(tiles: Grid<Tile>, from: Cell, to: Cell) -> Int {
   (width, height) = (tiles.width, tiles.height)

@@ -41,6 +41,10 @@ pub type Floor {
   claim every from in @stations {
     every to in @stations { can_reach(@tiles, from.cell, to.cell) }
   }
+  // No rack is cleared where a robot could never use the gap.
+  claim every station in @stations {
+    every cell in @cleared { can_reach(@tiles, station.cell, cell) }
+  }
   claim are_aisles_zoned(@tiles, @zoning)
   claim are_zones_usable(@zoning, @recipe.capacity)
   claim are_stations_zoned(@stations, @zoning)
@@ -96,6 +100,15 @@ pub fn generate(recipe: Recipe) -> Floor {
 
   claim if succeeds {
     access.are_cleared(recipe.clustered(), result.tiles, result.cleared)
+  }
+
+  // Each station in turn is joined to the first by clearing the fewest racks, and no others go.
+  claim if succeeds {
+    access.are_joined_in_turn(
+      recipe.clustered(),
+      result.tiles,
+      result.stations.map(station => station.cell),
+    )
   }
 
   // Racks are cleared only if a station was cut off.
