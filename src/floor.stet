@@ -90,7 +90,7 @@ spec fn are_pockets_sealed(tiles: Grid<Tile>, placed: [Station], zoning: Zoning)
 fn Recipe.clustered(self) -> Grid<Tile> { racks.cluster(@seed, @width, @height, @density) }
 
 // Fails if the stations don't fit, which doesn't depend on the seed.
-pub fn generate(recipe: Recipe) -> Floor {
+pub fn generate(recipe: Recipe) -> Floor uses nothing {
   claim fails == (recipe.picking + recipe.charging > racks.aisles(recipe.clustered()).size)
   claim if succeeds { result.recipe == recipe }
   claim if succeeds { result.stations.size == recipe.picking + recipe.charging }

@@ -3,7 +3,7 @@ import idmap { Id }
 import ./floor { Floor }
 import ./zoning { Zone, Zoning }
 
-pub fn render(floor: Floor) -> Text {
+pub fn render(floor: Floor) -> Text uses nothing {
   recipe = floor.recipe
   var text = "floor seed {recipe.seed} width {recipe.width} height {recipe.height}"
   text.add(" density {recipe.density} capacity {recipe.capacity}")

@@ -21,7 +21,7 @@ const zone_colors: List<Text> = [
 
 const sealed_color = "#cbd0d6"
 
-pub fn render(floor: Floor) -> Text {
+pub fn render(floor: Floor) -> Text uses nothing {
   recipe = floor.recipe
   (map_width, map_height) = (recipe.width * cell_size, recipe.height * cell_size)
   width = max(map_width, header_width) + 2 * margin
