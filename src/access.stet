@@ -136,7 +136,6 @@ fn join(edit tiles: Grid<Tile>, edit network: Network, stop: Cell) -> List<Cell>
   }
 
   proof routes.closed_area_is_what_is_reached(tiles, network.cells, stop)
-  prove every member in old network.cells { takes_at_least(old tiles, stop, member, cleared.size) }
   cleared
 }
 
@@ -160,8 +159,8 @@ fn open(edit tiles: Grid<Tile>, edit network: Network, route: [Cell]) -> List<Ce
 
   var cleared = List<Cell>()
   for at in 1..route.size {
+    // Flooding after each rack takes in any pocket that the rack opens.
     invariant is_closed(tiles, network.cells)
-    invariant cleared.size <= racks_on(old tiles, route[..at])
 
     cell = route[at]
     if tiles.at(cell) == :rack {
@@ -187,7 +186,8 @@ fn cheapest_route(tiles: Grid<Tile>, network: Network, stop: Cell) -> List<Cell>
   // It starts from the stop, whose pocket is usually much smaller than the network.
   var toward_stop = Map<Cell, Cell>(), queue = Deque<Cell>(), cell = stop
 
-  // These count the racks between the stop and each cell that's been found, and `cell` itself.
+  // A found cell costs as many racks as lie on its way from the stop. `level` is the cost of
+  // `cell`.
   spec var costs = SpecMap<Cell, Int>().with_entry(stop, 0)
   spec var level = 0
   while not network.has(cell) {

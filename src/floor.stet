@@ -45,6 +45,7 @@ pub type Floor {
   claim every station in @stations {
     every cell in @cleared { can_reach(@tiles, station.cell, cell) }
   }
+  // These are about the zones as they're listed and drawn, and are defined below.
   claim are_aisles_zoned(@tiles, @zoning)
   claim are_zones_usable(@zoning, @recipe.capacity)
   claim are_stations_zoned(@stations, @zoning)

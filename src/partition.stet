@@ -65,6 +65,7 @@ fn grow(edit free: Grid<Tile>, start: Cell, capacity: Capacity) -> List<Cell> {
   free.set(start, :rack)
   offer_neighbors(edit candidates, free, start, start)
   while area.size < capacity and candidates.pop(is_better) is some(Candidate { cell, .. }) {
+    // The area is a valid one after every step.
     invariant 1 <= area.size <= capacity and area[0] == start and is_grown(area)
 
     // Every candidate touches the area, which is what keeps it connected.

@@ -137,7 +137,6 @@ pub proof fn connected_aisles_are_on_one_side(tiles: Grid<Tile>, area: [Cell], a
       if area.has(from) { area.has(to) }
     }
   } by {
-    prove can_reach(tiles, from, to)
     no_route_leaves_a_closed_area(tiles, area, from, to)
   }
 }

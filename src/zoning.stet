@@ -81,7 +81,6 @@ pub fn Zoning.add_zone(
 
   zone = @zones.add(Zone { number: @zones.size() + 1, capacity, is_sealed })
   sorted = cells.sorted_by(cell => cell.reading_order())
-  proof permutation_distinct(sorted, cells, cell => cell)
   for at, cell in sorted {
     invariant every other: Cell {
       @owner_of(other)

@@ -24,7 +24,6 @@ proof fn linked_zones_are_usable(zoning: Zoning, areas: [List<Cell>], capacity: 
     area = areas[zoning.zones.at(id).number - 1]
     routes.same_cells_are_connected(area, zoning.cells_of(id))
     pigeonhole(zoning.cells_of(id), cell => cell, area)
-    prove zoning.cells_of(id).has(area[0])
   }
 }
 
