@@ -33,3 +33,5 @@
   runs out well before that.
 - File names have only the seed, so saving replaces that seed's earlier files, whatever their options.
   Each file is saved whole, the text first. If saving fails, the files before it stay.
+- A failure to save ends the batch and leaves the later files as they were, so a new text can be left
+  beside an earlier run's SVG. A floor's line is printed only once both of its files are saved.

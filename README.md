@@ -53,21 +53,43 @@ but `#` count as aisle cells. A cell is `x,y`, from `0,0` at the top left, and r
 diagonally. A zone's line ends with `sealed` if it's in a pocket that no station can reach.
 
 ## What's proved
-For every seed, size and density:
-- The split puts every aisle cell in exactly one zone, and no rack in any.
-- Each zone of the split is connected, and has from one cell up to its capacity.
+For every choice of options, these hold of the floor that's handed over to be listed and drawn:
+- Every aisle cell is in exactly one zone, once, and no rack is in any.
+- Each zone is connected, has the capacity that was asked for, and has from one cell up to that many.
+- Each zone has just the stations that are on its cells, once each.
+- No station can reach any cell of a sealed zone, and every station can reach every cell of the
+  others. With no stations, no zone is sealed.
 - Every station can reach every other through aisles.
 - A floor has the stations that were asked for, none on a rack and no two on one cell. It's refused
   only if there are more stations than aisle cells.
 - The cleared racks are exactly the cells that differ from the clustered floor, and none is cleared
   if the stations could already reach each other.
+- Each station in turn is joined to the first by clearing the fewest racks that could do it, given
+  the earlier passages. No other rack is cleared, and every station can reach every cleared cell.
+  That may not be the fewest for the whole floor: a later passage can make an earlier rack needless.
 
-The proofs are about runs that finish, and don't rule out a crash or running out of memory.
+Of saving, it's proved that files are only written by `io.save`, which replaces a file whole, and
+that a save that fails isn't ignored or followed by another. The compiler also checks that
+generating, listing and drawing can't use the clock, the system's randomness or any other input.
+
+The proofs stop at the floor in memory, so they don't cover the bytes of the text or the SVG. They
+take the clustered racks as given, and rely on the claims of Stet's libraries. They're about runs
+that finish, and don't rule out a crash or running out of memory.
 
 ## What's only tested
-- Linking the split's zones to their cells and stations, marking them sealed, and writing the text.
-  A separate reader checks all the rules above on the text of generated floors.
-- The SVG, the command line and saving.
+- Writing the text. A separate reader checks the text of generated floors for the rules above and
+  for the order of its lines and cells. The fewest racks aren't checked there, but against a plain
+  search, with up to 14 stations.
+- The SVG. It's parsed as XML, and its zones, borders, numbers, sealed color, stations, cleared racks
+  and size are compared with the text. No test renders it, so how its styles look is unchecked.
+- What's on the disk after saving, and the exit code. A batch is run on a simulated machine with a
+  folder in each file's way, a disk that fills up, disk errors, kills and power cuts, and beside
+  another run with the same options.
+- That the command line's options reach the floor, and that wrong ones are refused.
 - That the density is met to the nearest cell, racks form blobs and a seed repeats its floor.
-- Where stations go, and that a passage clears the fewest racks.
+- That chargers go on the wall and picking stations beside a rack, and how they're named.
 - That zones are compact, and no two that touch would have fit in one.
+
+## What's checked at run time
+The options' ranges are checked as they're read. An index or a sum that the compiler couldn't prove
+safe is checked where it's used, and would stop the program with exit code 101.
