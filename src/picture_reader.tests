@@ -1,53 +1,12 @@
 // Parses a picture as XML, and checks that it shows the floor that a text lists. It shares no code
 // with the generator.
-import xml
+import ./element_reader { Element, parse }
 import ./text_reader { Listed, ListedZone, Spot, number_in, read_back }
 
 const cell_size = 20
 const square: Text = "h20v20h-20z"
 
-data Element {
-  name: Text,
-  attributes: Map<Text, Text> = Map(),
-  text: Text = "",
-  children: List<Element> = [],
-}
-
-// Fails unless the picture is well formed.
-fn parse(svg: Str) -> Element {
-  var open: List<Element> = [Element { name: "document" }]
-  for event in xml.read_all(svg, xml.Limits {}) {
-    match event {
-      :open(tag) => {
-        expect tag.uri == "http://www.w3.org/2000/svg"
-        attributes = Map.of(tag.attributes, attribute => (attribute.name, attribute.value))
-        open.push(Element { name: tag.name, attributes })
-      }
-      :text(text) => open[open.size - 1].text.add(text)
-      :close => {
-        closed = open.remove(open.size - 1)
-        open[open.size - 1].children.push(closed)
-      }
-    }
-  }
-
-  open[0].children[0]
-}
-
-fn Element.get(self, attribute: Str) -> Str { @attributes.get(attribute) else "" }
-
 fn Element.number(self, attribute: Str) -> Int { number_in(@get(attribute)) }
-
-fn Element.with_class(self, class: Str) -> List<Element> {
-  @children.filter(child => child.get("class") == class)
-}
-
-fn Element.descendants(self) -> List<Element> {
-  var found = copy @children
-  for child in @children { found += child.descendants() }
-
-  found
-}
 
 // Returns the cell whose top left corner is at this pixel.
 fn spot_at(x: Int, y: Int) -> Spot {
@@ -148,12 +107,14 @@ fn check_layers(map: Element, width: Int, height: Int) {
 
 // The page has room for the whole map, and defines each symbol that it uses.
 fn check_page(page: Element, map: Element, width: Int, height: Int) {
+  expect page.get("xmlns") == "http://www.w3.org/2000/svg"
   expect page.name == "svg"
     and page.get("viewBox") == "0 0 {page.get("width")} {page.get("height")}"
   expect map.get("transform") == "translate(20 76)"
   expect page.number("width") >= 20 + width and page.number("height") >= 76 + height
 
   elements = page.descendants()
+  expect elements.all(element => not element.attributes.has("xmlns"))
   ids = elements
     .filter(element => element.attributes.has("id"))
     .map(element => "{element.get("id")}")
@@ -185,9 +146,4 @@ pub fn check_picture(svg: Str, text: Str) {
   legend = header.with_class("legend")[0].children
   at = legend.find_where(entry => entry.text == "sealed zone") else panic("not in the legend")
   check_zones(map, listed, sealed_color: legend[at - 1].get("fill"))
-}
-
-test "a picture that isn't well formed is refused" {
-  inside = each("<g>", "<g></a>", "<g x=1/>", "<g x='1' x='2'/>", "a & b", "&nbsp;", "</svg><svg>")
-  expect parse("<svg xmlns='http://www.w3.org/2000/svg'>{inside}</svg>") fails xml.ParseError { .. }
 }
