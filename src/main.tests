@@ -185,6 +185,16 @@ test "a disk that fills up halfway through a file is left with no part of it" wi
   })
 }
 
+test "a picture that doesn't fit on the disk isn't left as an earlier floor's" with scenarios {
+  with_tool(() => {
+    (earlier, wanted) = (save_batch("--density 0", "floors"), save_batch("", "wanted"))
+    main_host().edit_disk(disk => { disk.free_bytes = 2 * (wanted.files[0] else "").size })
+
+    expect run_command("{batch} --out floors").exit_code == 1
+    expect files_in("floors")[..2] != [wanted.files[0], earlier.files[1]]
+  })
+}
+
 test "whatever fails, each file is whole, and they're replaced in order" with scenarios {
   with_tool(() => {
     (earlier, wanted) = (save_batch("--density 0", "floors"), save_batch("", "wanted"))
