@@ -214,6 +214,25 @@ test "whatever fails, each file is whole, and they're replaced in order" with sc
   })
 }
 
+// Checks each picture of the batch against the text beside it. No picture may be there alone.
+fn check_pairs(folder: Str) {
+  for pair in files_in(folder).chunks(2) {
+    svg = pair[1] else continue
+    check_picture(svg, pair[0] else panic("a picture has no text"))
+  }
+}
+
+test "whatever fails, a picture shows the floor in the text beside it" with scenarios {
+  with_tool(() => {
+    if each(false, true) { _ = save_batch("--density 0", "floors") }
+    _ = simulate(() => run_command("{batch} --out floors"))
+    check_pairs("floors")
+
+    power_loss()
+    check_pairs("floors")
+  })
+}
+
 test "two batches can save the same floor in one folder at once" with scenarios {
   with_tool(() => check_concurrent("{batch} --out floors", "{small} --seed 2 --out floors"))
 }
