@@ -18,6 +18,7 @@
 5. I get the stations that I asked for, none on a rack and no two on one cell.
 6. Racks are cleared only when a station is cut off, and I'm told exactly which ones.
 7. The same options always give me the same floor.
+8. A saved picture shows the floor in the text beside it.
 
 ## Other rules
 - Chargers go on the outer wall and picking stations beside a rack. When those cells run out, they go
@@ -32,6 +33,6 @@
 - A floor has at most 4,294,967,295 cells, which is all that the zones can link to. Memory usually
   runs out well before that.
 - File names have only the seed, so saving replaces that seed's earlier files, whatever their options.
-  Each file is saved whole, the text first. If saving fails, the files before it stay.
-- A failure to save ends the batch and leaves the later files as they were, so a new text can be left
-  beside an earlier run's SVG. A floor's line is printed only once both of its files are saved.
+  Each file is saved whole. If either is read-only, a link or a folder, neither is touched.
+- A failure to save ends the batch, and leaves the other floors' files as they are. It or a kill can
+  leave one text, old or new, with no picture. A floor's line is printed only once both are saved.

@@ -68,8 +68,8 @@ For every choice of options, these hold of the floor that's handed over to be li
   the earlier passages. No other rack is cleared, and every station can reach every cleared cell.
   That may not be the fewest for the whole floor: a later passage can make an earlier rack needless.
 
-Of saving, it's proved that files are only written by `io.save`, which replaces a file whole, and
-that a save that fails isn't ignored or followed by another. The compiler also checks that
+Of saving, it's proved that files are only written by `io.save_with`, which replaces a file whole,
+and that a save that fails isn't ignored or followed by another. The compiler also checks that
 generating, listing and drawing can't use the clock, the system's randomness or any other input.
 
 The proofs stop at the floor in memory, so they don't cover the bytes of the text or the SVG. They

@@ -40,12 +40,12 @@ fn Options.recipe(self, index: Int) -> Recipe {
 }
 
 fn run(options: Options) {
-  // A file is only ever written whole, and none is removed.
-  claim never uses files except [io.make_folders, io.save]
+  // A file is only ever written whole.
+  claim never uses files except [io.make_folders, io.save_with, io.remove]
 
   // A failure to save stops the batch, and is passed on.
-  claim before io.save(_, _, _) { io.save never failed }
-  claim if succeeds { io.save never failed }
+  claim before io.save_with(_, _, _) { io.save_with never failed and io.remove never failed }
+  claim if succeeds { io.save_with never failed and io.remove never failed }
 
   for index in 0..options.count {
     made = floor.generate(options.recipe(index))
@@ -61,9 +61,29 @@ fn run(options: Options) {
 
 fn save(made: Floor, folder: Path) {
   name = "floor-{made.recipe.seed}"
-  io.save("{folder}/{name}.txt", listing.render(made))
-  io.save("{folder}/{name}.svg", picture.render(made))
+  save_pair(
+    "{folder}/{name}.txt",
+    listing.render(made),
+    "{folder}/{name}.svg",
+    picture.render(made),
+  )
   Console.print("{name}: {listing.summary(made)}")
+}
+
+// Removes the old picture, replaces the text and then adds the new picture, so that wherever this
+// stops, the two never show different floors.
+fn save_pair(text_file: Path, text: Str, svg_file: Path, svg: Str) {
+  claim before io.remove(removed, _) { removed == svg_file }
+
+  // Both saves begin before the removal. So if either file may not be replaced, neither is touched,
+  // and the new picture has the old one's permissions. The inner save ends first.
+  io.save_with(svg_file, fill: add_svg => {
+    add_svg(svg)
+    io.save_with(text_file, fill: add_text => {
+      add_text(text)
+      io.remove(svg_file)
+    })
+  })
 }
 
 fn main() -> u8 {

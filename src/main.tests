@@ -1,8 +1,10 @@
 // These tests run the real main on a simulated machine.
+import file_details
 import server/scenarios {
   CommandResult, check_concurrent, main_host, power_loss, read_file, remove_file, run_command,
   write_file,
 }
+import system { FakeDisk }
 import ./picture_reader { check_picture }
 
 fn with_tool(scene: fn()) { scenarios.run(main, autostart: false, scene) }
@@ -156,20 +158,38 @@ fn save_batch(options: Str, folder: Str) -> Saved {
 fn expect_stop_at(at: Int, outcome: CommandResult, wanted: Saved) {
   expect outcome.exit_code == 1 and outcome.stderr.contains("floors/{batch_files[at]}")
   expect outcome.stdout == wanted.report[..at / 2].join("")
-  expect files_in("floors")[..at] == wanted.files[..at]
 }
 
-test "if a file can't be saved, those before it stay and no later one is touched" with scenarios {
+test "if a file is blocked, the floors before its own stay and no other is touched" with scenarios {
   with_tool(() => {
     at = each(0..4)
-    (earlier, wanted) = (save_batch("--density 0", "floors"), save_batch("", "wanted"))
+    (_, wanted) = (save_batch("--density 0", "floors"), save_batch("", "wanted"))
     remove_file("floors/{batch_files[at]}")
     write_file("floors/{batch_files[at]}/mine", "a folder is in the way")
+    before = files_in("floors")
 
     expect_stop_at(at, run_command("{batch} --out floors"), wanted)
     expect read_file("floors/{batch_files[at]}/mine") == "a folder is in the way"
-    expect files_in("floors")[at + 1..] == earlier.files[at + 1..]
+    saved = at - at % 2
+    expect files_in("floors") == wanted.files[..saved] + before[saved..]
   })
+}
+
+test "if either file is read-only, neither is touched"
+    with Fs, Disk, FileInfo, FileControl = FakeDisk.new() {
+  save_pair("a.txt", "old text", "a.svg", "old picture")
+  if each(false, true) {
+    file_details.chmod("a.txt", 0o444)
+  } else {
+    file_details.chmod("a.svg", 0o444)
+  }
+
+  expect save_pair("a.txt", "new text", "a.svg", "new picture") fails io.Error {
+    reason: :denied,
+    ..,
+  }
+
+  expect io.read_text("a.txt") == "old text" and io.read_text("a.svg") == "old picture"
 }
 
 test "a disk that fills up halfway through a file is left with no part of it" with scenarios {
@@ -180,6 +200,7 @@ test "a disk that fills up halfway through a file is left with no part of it" wi
     main_host().edit_disk(disk => { disk.free_bytes = sizes[..at].sum() + sizes[at] / 2 })
 
     expect_stop_at(at, run_command("{batch} --out floors"), wanted)
+    expect files_in("floors")[..at] == wanted.files[..at]
     left = main_host().edit_disk(disk => disk.files.keys().filter(path => path.contains("floors/")))
     expect Set.of(left) == Set.of(batch_files[..at].map(name => "floors/{name}"))
   })
@@ -187,11 +208,11 @@ test "a disk that fills up halfway through a file is left with no part of it" wi
 
 test "a picture that doesn't fit on the disk isn't left as an earlier floor's" with scenarios {
   with_tool(() => {
-    (earlier, wanted) = (save_batch("--density 0", "floors"), save_batch("", "wanted"))
+    (_, wanted) = (save_batch("--density 0", "floors"), save_batch("--capacity 1", "wanted"))
     main_host().edit_disk(disk => { disk.free_bytes = 2 * (wanted.files[0] else "").size })
 
-    expect run_command("{batch} --out floors").exit_code == 1
-    expect files_in("floors")[..2] != [wanted.files[0], earlier.files[1]]
+    expect_stop_at(1, run_command("{batch} --capacity 1 --out floors"), wanted)
+    expect files_in("floors")[..2] == [wanted.files[0], none]
   })
 }
 
@@ -203,7 +224,12 @@ test "whatever fails, each file is whole, and they're replaced in order" with sc
 
     files = files_in("floors")
     replaced = wanted.files.count(file => files.has(file))
-    expect files == wanted.files[..replaced] + earlier.files[replaced..]
+    var expected = wanted.files[..replaced] + earlier.files[replaced..]
+
+    // The floor that was being saved may have lost its old picture, and has if its text is new.
+    svg_at = replaced - replaced % 2 + 1
+    if replaced % 2 == 1 or files.get(svg_at) is some(none) { expected[svg_at] = none }
+    expect files == expected
 
     // A floor is reported only once it's safe, and only a finished batch exits with 0.
     reported = outcome.stdout.lines().size

@@ -6,3 +6,10 @@ set -eu
 "$PROGRAM" --seed 7 > second
 cmp first second
 test "$(grep -c '^row [#.+PC]\{48\}$' first)" = 32
+
+# A picture that's replaced keeps its permissions.
+"$PROGRAM" --out floors > report
+chmod 600 floors/floor-1.svg
+"$PROGRAM" --density 50 --out floors > report
+grep -q '50% racks' floors/floor-1.svg
+ls -l floors/floor-1.svg | grep -q '^-rw-------'
