@@ -262,3 +262,7 @@ test "whatever fails, a picture shows the floor in the text beside it" with scen
 test "two batches can save the same floor in one folder at once" with scenarios {
   with_tool(() => check_concurrent("{batch} --out floors", "{small} --seed 2 --out floors"))
 }
+
+test "two runs with different options take turns to save a floor" with scenarios {
+  with_tool(() => check_concurrent("{small} --out floors", "{small} --density 0 --out floors"))
+}
