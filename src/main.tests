@@ -5,6 +5,7 @@ import server/scenarios {
   write_file,
 }
 import system { FakeDisk }
+import tasks
 import ./picture_reader { check_picture }
 
 fn with_tool(scene: fn()) { scenarios.run(main, autostart: false, scene) }
@@ -265,4 +266,17 @@ test "two batches can save the same floor in one folder at once" with scenarios 
 
 test "two runs with different options take turns to save a floor" with scenarios {
   with_tool(() => check_concurrent("{small} --out floors", "{small} --density 0 --out floors"))
+}
+
+test "however runs overlap or fail, a picture shows the floor in the text beside it"
+    with scenarios {
+  with_tool(() => {
+    _ = simulate(
+      () => tasks.map_index(3, i => run_command("{small} --density {30 * i} --out floors"))
+    )
+    check_pairs("floors")
+
+    power_loss()
+    check_pairs("floors")
+  })
 }
