@@ -36,3 +36,5 @@
   Each file is saved whole. If either is read-only, a link or a folder, neither is touched.
 - A failure to save ends the batch, and leaves the other floors' files as they are. It or a kill can
   leave one text, old or new, with no picture. A floor's line is printed only once both are saved.
+- Runs that share a folder take turns to save each floor, by locking the folder, so `depot` also waits
+  for any other program's lock on it. On a disk with no locks, rule 8 needs one run at a time.

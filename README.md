@@ -84,7 +84,7 @@ that finish, and don't rule out a crash or running out of memory.
   and size are compared with the text. No test renders it, so how its styles look is unchecked.
 - What's on the disk after saving, and the exit code. A batch is run on a simulated machine with a
   folder in each file's way, a disk that fills up, disk errors, kills and power cuts, and beside
-  another run with the same options.
+  other runs. That includes the check that a picture shows the floor in the text beside it.
 - That the command line's options reach the floor, and that wrong ones are refused.
 - That the density is met to the nearest cell, racks form blobs and a seed repeats its floor.
 - That chargers go on the wall and picking stations beside a rack, and how they're named.

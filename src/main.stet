@@ -41,7 +41,7 @@ fn Options.recipe(self, index: Int) -> Recipe {
 
 fn run(options: Options) {
   // A file is only ever written whole.
-  claim never uses files except [io.make_folders, io.save_with, io.remove]
+  claim never uses files except [io.make_folders, io.lock, io.save_with, io.remove]
 
   // A failure to save stops the batch, and is passed on.
   claim before io.save_with(_, _, _) { io.save_with never failed and io.remove never failed }
@@ -61,13 +61,19 @@ fn run(options: Options) {
 
 fn save(made: Floor, folder: Path) {
   name = "floor-{made.recipe.seed}"
-  save_pair(
-    "{folder}/{name}.txt",
-    listing.render(made),
-    "{folder}/{name}.svg",
-    picture.render(made),
-  )
+  (text, svg) = (listing.render(made), picture.render(made))
+
+  lock = wait_for_turn(folder)
+  save_pair("{folder}/{name}.txt", text, "{folder}/{name}.svg", svg)
+  _ = take lock
+
   Console.print("{name}: {listing.summary(made)}")
+}
+
+// Keeps out other runs, which may be saving the same seed with other options. Returns none on a
+// disk that has no locks, where a run that's alone can still save.
+fn wait_for_turn(folder: Path) -> io.Lock? {
+  io.lock("{folder}/") catch io.Error { reason: :unsupported, .. } { return none }
 }
 
 // Removes the old picture, replaces the text and then adds the new picture, so that wherever this

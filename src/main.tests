@@ -280,3 +280,10 @@ test "however runs overlap or fail, a picture shows the floor in the text beside
     check_pairs("floors")
   })
 }
+
+test "saves on a disk that has no locks" with scenarios {
+  with_tool(() => {
+    main_host().edit_disk(disk => { disk.has_flock = false })
+    _ = save_batch("", "floors")
+  })
+}
