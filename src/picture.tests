@@ -1,8 +1,10 @@
+import ./element_reader { parse }
 import ./floor { Recipe, generate }
 import ./listing
 import ./picture_reader { check_picture }
 import ./racks { Percent }
 import ./stations { TooFewAisles }
+import ./text_reader { number_in }
 
 fn sample(seed: u64) -> Floor {
   generate(Recipe {
@@ -75,4 +77,19 @@ test "any picture is well formed, and shows the floor that its text lists" (
   recipe = Recipe { seed, width, height, density, capacity, picking, charging }
   made = generate(recipe) catch TooFewAisles { .. } { return }
   check_picture(render(made), listing.render(made))
+}
+
+test "a narrow floor's page has room for a long caption" {
+  made = generate(Recipe {
+    seed: u64.max_value(),
+    width: 16,
+    height: 8,
+    density: 40,
+    capacity: Int.max_value(),
+    picking: 6,
+    charging: 3,
+  })
+
+  // In DejaVu Sans, the usual sans-serif on Linux, this caption ends 823 pixels from the left.
+  expect number_in(parse(render(made)).get("width")) >= 823
 }
