@@ -122,6 +122,27 @@ fn check_page(page: Element, map: Element, width: Int, height: Int) {
   expect elements.all(element => element.name != "use" or ids.has("{element.get("href")[1..]}"))
 }
 
+// In ems, and rounded up. These were measured in bold DejaVu Sans, which is among the widest
+// sans-serif fonts.
+table glyph_width(glyph: Char) -> F64 {
+  ' ' or '·' or ',' => 0.39
+  '%' or '×'        => 1.01
+  else              => 0.72
+}
+
+// Each line of text in the header ends before the edge of the page.
+fn check_header_fits(page: Element, header: Element) {
+  expect header.get("transform") == "translate(20 0)"
+  legend = header.with_class("legend")[0].children.filter(entry => entry.name == "text")
+  for (lines, font_size) in [(header.with_class("caption"), 15.0), (legend, 12.0)] {
+    for line in lines {
+      start = 20 + if line.attributes.has("x") { line.number("x") } else { 0 }
+      ems = line.text.char_list().sum(glyph => glyph_width(glyph))
+      expect F64(start) + ems * font_size <= F64(page.number("width"))
+    }
+  }
+}
+
 pub fn check_picture(svg: Str, text: Str) {
   (page, listed) = (parse(svg), read_back(text))
   [header, map] = page.children.filter(child => child.name == "g") else panic("expected two groups")
@@ -138,6 +159,7 @@ pub fn check_picture(svg: Str, text: Str) {
   (width, height) =
     (number_in(options["width"]) * cell_size, number_in(options["height"]) * cell_size)
   check_page(page, map, width, height)
+  check_header_fits(page, header)
   check_layers(map, width, height)
   check_marks(map, listed)
   check_numbers(map, listed)
