@@ -81,7 +81,8 @@ that finish, and don't rule out a crash or running out of memory.
   for the order of its lines and cells. The fewest racks aren't checked there, but against a plain
   search, with up to 14 stations.
 - The SVG. It's parsed as XML, and its zones, borders, numbers, sealed color, stations, cleared racks
-  and size are compared with the text. No test renders it, so how its styles look is unchecked.
+  and size are compared with the text. No test renders it, so how its styles look is unchecked, and
+  that its caption fits is judged from the widths of one font's letters.
 - What's on the disk after saving, and the exit code. A batch is run on a simulated machine with a
   folder in each file's way, a disk that fills up, disk errors, kills and power cuts, and beside
   other runs. That includes the check that a picture shows the floor in the text beside it.

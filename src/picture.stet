@@ -10,7 +10,8 @@ import ./zoning { Zone }
 const cell_size = 20
 const margin = 20
 const header_height = 76
-const header_width = 600
+const legend_width = 600
+const caption_letter_width = 10  // on average, in a wide font
 
 // The styles, and the symbols for racks and stations, which are drawn for cells of 20 pixels.
 const definitions: Html = embed "definitions.svg"
@@ -24,6 +25,7 @@ const sealed_color = "#cbd0d6"
 pub fn render(floor: Floor) -> Text uses nothing {
   recipe = floor.recipe
   (map_width, map_height) = (recipe.width * cell_size, recipe.height * cell_size)
+  header_width = max(legend_width, caption(floor).char_count() * caption_letter_width)
   width = max(map_width, header_width) + 2 * margin
   height = header_height + map_height + margin
   zones = floor.zoning.zones.ids()
@@ -51,12 +53,18 @@ fn left(cell: Cell) -> Int { cell.x * cell_size }
 
 fn top(cell: Cell) -> Int { cell.y * cell_size }
 
+fn caption(floor: Floor) -> Text {
+  recipe = floor.recipe
+  zones = floor.zoning.zones.size().with_noun("zone", "zones")
+  "Seed {recipe.seed} · {recipe.width} × {recipe.height} · {recipe.density}% racks"
+    + " · {zones} of capacity {recipe.capacity}"
+}
+
 // Returns the caption and the legend.
 fn header(floor: Floor) -> Html {
-  recipe = floor.recipe
   """
     <g transform="translate({margin} 0)">
-    <text class="caption" y="30">Seed {recipe.seed} · {recipe.width} × {recipe.height} · {recipe.density}% racks · {floor.zoning.zones.size().with_noun("zone", "zones")} of capacity {recipe.capacity}</text>
+    <text class="caption" y="30">{caption(floor)}</text>
     <g class="legend" transform="translate(0 44)">
     <rect width="20" height="20" fill="url(#rack)"/><text x="26" y="14">rack</text>
     <rect x="80" width="20" height="20" fill="{zone_colors[0]}"/><text x="106" y="14">zone</text>
