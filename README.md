@@ -69,8 +69,10 @@ For every choice of options, these hold of the floor that's handed over to be li
   That may not be the fewest for the whole floor: a later passage can make an earlier rack needless.
 
 Of saving, it's proved that files are only written by `io.save_with`, which replaces a file whole,
-and that a save that fails isn't ignored or followed by another. The compiler also checks that
-generating, listing and drawing can't use the clock, the system's randomness or any other input.
+and that the only file that's removed is a picture that's being replaced. A floor's line is printed
+only after both of its saves, and a save that fails isn't followed by another or by exit code 0. The
+compiler also checks that generating, listing and drawing can't use the clock, the system's
+randomness or any other input.
 
 The proofs stop at the floor in memory, so they don't cover the bytes of the text or the SVG. They
 take the clustered racks as given, and rely on the claims of Stet's libraries. They're about runs

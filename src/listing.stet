@@ -22,7 +22,7 @@ pub fn render(floor: Floor) -> Text uses nothing {
 }
 
 // Returns one line that counts the zones and stations, and names the racks that were cleared.
-pub fn summary(floor: Floor) -> Text {
+pub fn summary(floor: Floor) -> Text uses nothing {
   zones = floor.zoning.zones.size().with_noun("zone", "zones")
   stations = floor.stations.size.with_noun("station", "stations")
   cleared = floor.cleared.size.with_noun("rack", "racks")

@@ -7,6 +7,14 @@ import ./partition { Capacity }
 import ./picture
 import ./racks { Percent }
 
+// A file is only ever written whole, and only `save_pair` writes or removes one.
+claim never uses files except [io.make_folders, io.lock, io.save_with, io.remove]
+claim never uses io.save_with except [save_pair]
+claim never uses io.remove except [save_pair]
+
+// No save follows one that failed.
+claim before io.save_with(_, _, _) { io.save_with never failed and io.remove never failed }
+
 type Count = Int where it >= 1
 
 // Generates warehouse floors, and prints them as text or saves them as text and SVG.
@@ -40,13 +48,6 @@ fn Options.recipe(self, index: Int) -> Recipe {
 }
 
 fn run(options: Options) {
-  // A file is only ever written whole.
-  claim never uses files except [io.make_folders, io.lock, io.save_with, io.remove]
-
-  // A failure to save stops the batch, and is passed on.
-  claim before io.save_with(_, _, _) { io.save_with never failed and io.remove never failed }
-  claim if succeeds { io.save_with never failed and io.remove never failed }
-
   for index in 0..options.count {
     made = floor.generate(options.recipe(index))
     if options.out is some(folder) {
@@ -60,6 +61,8 @@ fn run(options: Options) {
 }
 
 fn save(made: Floor, folder: Path) {
+  claim before Console.print(_) { save_pair returned _ }
+
   name = "floor-{made.recipe.seed}"
   (text, svg) = (listing.render(made), picture.render(made))
 
@@ -80,6 +83,9 @@ fn wait_for_turn(folder: Path) -> io.Lock? {
 // stops, the two never show different floors.
 fn save_pair(text_file: Path, text: Str, svg_file: Path, svg: Str) {
   claim before io.remove(removed, _) { removed == svg_file }
+  claim if succeeds {
+    io.save_with(text_file) returned _ and io.save_with(svg_file) returned _
+  }
 
   // Both saves begin before the removal. So if either file may not be replaced, neither is touched,
   // and the new picture has the old one's permissions. The inner save ends first.
@@ -93,6 +99,8 @@ fn save_pair(text_file: Path, text: Str, svg_file: Path, svg: Str) {
 }
 
 fn main() -> u8 {
+  claim if result == 0 { io.save_with never failed and io.remove never failed }
+
   options = cli.read<Options>("depot") catch e { return cli.report(e) }
   run(options) catch e { return io.report(1, "depot: {e}") }
 
