@@ -60,8 +60,8 @@ For every choice of options, these hold of the floor that's handed over to be li
 - No station can reach any cell of a sealed zone, and every station can reach every cell of the
   others. With no stations, no zone is sealed.
 - Every station can reach every other through aisles.
-- A floor has the stations that were asked for, none on a rack and no two on one cell. It's refused
-  only if there are more stations than aisle cells.
+- A floor has the size and the stations that were asked for, with none on a rack and no two on one
+  cell. It's refused only if there are more stations than aisle cells.
 - The cleared racks are exactly the cells that differ from the clustered floor, and none is cleared
   if the stations could already reach each other.
 - Each station in turn is joined to the first by clearing the fewest racks that could do it, given

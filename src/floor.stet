@@ -34,6 +34,7 @@ pub type Floor {
   pub readonly cleared: List<Cell>,  // racks that were removed to reach a station
   pub readonly zoning: Zoning,
 }
+  claim @tiles.width == @recipe.width and @tiles.height == @recipe.height
   // No station is on a rack, and no two share a cell.
   claim every station in @stations { is_aisle(@tiles, station.cell) }
   claim @stations.all_distinct(station => station.cell)
@@ -50,6 +51,11 @@ pub type Floor {
   claim are_zones_usable(@zoning, @recipe.capacity)
   claim are_stations_zoned(@stations, @zoning)
   claim are_pockets_sealed(@tiles, @stations, @zoning)
+  // These read the rows that the text prints, so that they don't rest on `is_aisle` or `Grid.at`.
+  claim every station in @stations { @tiles.rows[station.cell.y][station.cell.x] != :rack }
+  claim every y, row in @tiles.rows {
+    every x, tile in row { (@zoning.owner_of(Cell { x, y }) is none) == (tile == :rack) }
+  }
 
 // True if every aisle cell is listed once, in exactly one zone, and no other cell is listed.
 spec fn are_aisles_zoned(tiles: Grid<Tile>, zoning: Zoning) -> Bool {
