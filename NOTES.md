@@ -9,6 +9,9 @@
 - **Should a rack be put back if a later passage makes a way round it?** SPEC.md doesn't ask for the
   fewest racks, so here it stays cleared. It's rare: at density 90, it's one of the 18,144 racks
   that seeds 1 to 300 clear (35,12 of seed 104). Putting it back would change that seed's floor.
+- **Must a picking station keep a rack beside it?** SPEC.md only puts stations along the aisles, so
+  here a passage may clear a station's only rack. That leaves 3 in 1,000 picking stations with none
+  at the default density, and 12 at density 60. Sparing those racks would clear more of the others.
 
 ## Rules that must always hold
 1. Every aisle cell is in exactly one zone, and no rack is in any.

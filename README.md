@@ -22,7 +22,11 @@ Build it with `stet release -o out/depot`. Then:
 | `--out` | | The folder to save in. It prints a line for each floor, with the racks that it cleared |
 
 It exits with 2 for a wrong option, and with 1 if the stations don't fit or a file can't be saved.
-Saving a floor of 1,000 by 1,000 takes about a second and 200 MB.
+If standard output can't be written, it exits with 1, or under `--out` saves the rest of the batch and
+exits with 101. A closed pipe, as after `| head`, ends it with 141, and may cut a batch short.
+
+Saving a floor of 1,000 by 1,000 takes about a second and 200 MB, or up to 1.3 GB with `--capacity 1`.
+A zone is one path in the SVG, so one of some 400,000 cells is more than libxml2 reads by default.
 
 ## The text
 `out/depot --seed 3 --width 16 --height 6 --density 55 --picking 1 --charging 1` prints:

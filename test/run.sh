@@ -13,3 +13,11 @@ chmod 600 floors/floor-1.svg
 "$PROGRAM" --density 50 --out floors > report
 grep -q '50% racks' floors/floor-1.svg
 ls -l floors/floor-1.svg | grep -q '^-rw-------'
+
+# Lost output is never taken for success.
+status=0
+"$PROGRAM" > /dev/full 2> errors || status=$?
+test "$status" = 1
+"$PROGRAM" --count 2 --out unreported > /dev/full 2> errors || status=$?
+test "$status" = 101
+test -s unreported/floor-2.svg
