@@ -1,17 +1,7 @@
 # Notes
 
 ## Open questions
-- **How many cells does a vehicle capacity allow?** SPEC.md gives no ratio. Here a vehicle takes up
-  one cell, so a zone of capacity 12 has at most 12 cells, and may have exactly 12. Every zone is
-  listed with the capacity that was asked for, even one that has fewer cells.
-- **What about a walled-in aisle that has no station?** SPEC.md only clears racks for a station, so
-  such a pocket stays as it is. It gets zones like any other aisle, and they're marked as sealed.
-- **Should a rack be put back if a later passage makes a way round it?** SPEC.md doesn't ask for the
-  fewest racks, so here it stays cleared. It's rare: at density 90, it's one of the 18,144 racks
-  that seeds 1 to 300 clear (35,12 of seed 104). Putting it back would change that seed's floor.
-- **Must a picking station keep a rack beside it?** SPEC.md only puts stations along the aisles, so
-  here a passage may clear a station's only rack. That leaves 3 in 1,000 picking stations with none
-  at the default density, and 12 at density 60. Sparing those racks would clear more of the others.
+None.
 
 ## Rules that must always hold
 1. Every aisle cell is in exactly one zone, and no rack is in any.
@@ -22,14 +12,28 @@
 6. Racks are cleared only when a station is cut off, and I'm told exactly which ones.
 7. The same options always give me the same floor.
 8. A saved picture shows the floor in the text beside it.
+9. On a floor with rows, even with a robot parked on every station, a robot can drive from any other
+   aisle cell to a cell beside any rack or station.
+10. On a floor with rows, no rack or station is on a lane.
+11. On a floor with rows, a zone is marked narrow exactly when its cells are narrow, and no zone is
+    mixed.
+
+Rules 1 to 8 hold with rows and without.
 
 ## Other rules
+- A vehicle takes one cell, so a zone of capacity 12 has at most 12 cells, and may have exactly 12.
+  Every zone is listed with the capacity that was asked for, even one that has fewer cells.
+- A walled-in aisle with no station stays. It gets zones like any other aisle, marked as sealed.
+- A rack that a later passage makes needless stays cleared.
+- A passage may clear a picking station's only rack.
 - Chargers go on the outer wall and picking stations beside a rack. When those cells run out, they go
-  on any aisle cell. They're placed before racks are cleared, so a station's rack may be cleared.
+  on any aisle cell. With rows, they only go in bays with no rack, with the same preferences.
 - A station doesn't block its cell, which belongs to a zone and counts toward its capacity.
 - Stations are joined in the order that they're listed. Each passage clears the fewest racks that
   join its station to the earlier ones, which may not be the fewest for the whole floor.
 - A zone grows until it's full or has no free aisle beside it, so a few zones have only a cell or two.
+  With rows, only cells of its own kind, narrow or not, count as free. So two zones that touch and
+  are of one kind would never have fit in one.
 - Zones are numbered in the reading order of their first cells. Their cells and the cleared racks are
   listed in reading order.
 - A floor with no stations has nothing cleared, and no zone marked as sealed.
@@ -41,3 +45,18 @@
   leave one text, old or new, with no picture. A floor's line is printed only once both are saved.
 - Runs that share a folder take turns to save each floor, by locking the folder, so `depot` also waits
   for any other program's lock on it. On a disk with no locks, rule 8 needs one run at a time.
+
+## Other rules for rows
+- From the top, lines repeat: one of bays, `--lane-width` of lane, one of bays. A bottom line that
+  would begin a repeat is lane. From the left, columns repeat: `--lane-width` of lane, `--row-length`
+  of bays. A cell is lane if its line or its column is, and otherwise a bay.
+- `--row-length` and `--lane-width` may exceed the floor's size, up to 9,223,372,036,854,775,807.
+  `--lane-width` alone exits with 2, even if it's 1.
+- Density is a percent of the whole floor. Racks take the bays that the same seed and size would fill
+  first without rows. No rack is cleared, and no zone is sealed.
+- If racks and stations outnumber the bays, it exits with 1, with no floor printed or saved. The error
+  gives the highest density that fits, or says `too many stations` if not even 0 does.
+- An aisle cell is narrow if it has a rack or the outer wall both left and right, or both above and
+  below. A station doesn't make the cells beside it narrow, but its own cell may be narrow.
+- A floor with rows gives both options in its first line and its caption. Its narrow zones' lines end
+  with `narrow`, and the picture sets them apart. A floor without rows has none of these.
