@@ -1,6 +1,7 @@
 // Decides which cells hold racks.
 import extra/perlin
 import ./grid { Cell, Grid }
+import ./layout { Rows }
 
 pub type Tile = rack | aisle
 pub type Percent = Int where 0 <= it <= 100
@@ -20,17 +21,28 @@ pub fn aisles(tiles: Grid<Tile>) -> List<Cell> {
 // This is about the distance in cells from one blob of racks to the next.
 const blob_spacing = 11.0
 
-// Puts racks on `density` percent of the cells, to the nearest cell.
-pub fn cluster(seed: u64, width: Size, height: Size, density: Percent) -> Grid<Tile> {
+// Returns `density` percent of the cells, to the nearest cell.
+pub fn count_for(cells: Size, density: Percent) -> Size { (cells * density + 50) / 100 }
+
+// Puts racks on `density` percent of the cells. With rows, they only go in bays.
+pub fn cluster(
+  seed: u64,
+  width: Size,
+  height: Size,
+  density: Percent,
+  rows: Rows? = none,
+) -> Grid<Tile> {
+  proved require count_for(width * height, density) <= layout.sites(rows, width, height).size
   claim result.width == width and result.height == height
 
   // The racks go where the noise is highest. A fixed threshold would only give the right density
   // on average.
   noise = perlin.Noise { grid_spacing: blob_spacing, seed, octaves: 2, gain: 0.25 }
   var tiles = Grid.filled(width, height, Tile.aisle)
-  var ranked = tiles.cells().map(cell => (noise.sample(F64(cell.x), F64(cell.y)), cell))
+  var ranked =
+    layout.sites(rows, width, height).map(cell => (noise.sample(F64(cell.x), F64(cell.y)), cell))
   ranked.sort_by(((level, _)) => -level)
-  for (_, cell) in ranked[..(ranked.size * density + 50) / 100] { tiles.set(cell, :rack) }
+  for (_, cell) in ranked[..count_for(width * height, density)] { tiles.set(cell, :rack) }
 
   tiles
 }

@@ -27,3 +27,15 @@ test "each seed has its own racks" {
   expect cluster(1, 20, 20, 40) == cluster(1, 20, 20, 40)
   expect cluster(1, 20, 20, 40) != cluster(2, 20, 20, 40)
 }
+
+test "with rows, racks take the bays that would be filled first without them" (seed: u64) {
+  // On 100 cells, each percent is one more rack, which shows the order that cells are filled in.
+  rows = Rows { length: 4, lane_width: 1 }
+  bays = layout.sites(rows, 10, 10)
+  for density in 0..=100 {
+    plain = cluster(seed, 10, 10, density)
+    filled = bays.filter(cell => plain.at(cell) == :rack)
+    tiles = cluster(seed, 10, 10, filled.size, rows)
+    expect tiles.cells().filter(cell => tiles.at(cell) == :rack) == filled
+  }
+}

@@ -1,6 +1,7 @@
 // Chooses the aisle cells that get a station.
 import random
 import ./grid { Cell, Grid }
+import ./layout { Rows }
 import ./racks { Tile, is_aisle }
 
 pub table Kind | letter: Str {
@@ -21,10 +22,23 @@ TooFewAisles is Shown {
   }
 }
 
+// Returns the aisle cells that may get a station, in reading order. With rows, they're all bays.
+pub fn vacancies(tiles: Grid<Tile>, rows: Rows?) -> List<Cell> {
+  var cells = racks.aisles(tiles)
+  cells.retain(cell => layout.is_site(rows, cell, tiles.height))
+  cells
+}
+
 // Returns the picking stations and then the charging stations. Chargers go along the outer wall and
 // picking stations go beside a rack, until there's no such cell left.
-pub fn place(seed: u64, tiles: Grid<Tile>, picking: Size, charging: Size) -> List<Station> {
-  claim fails == (picking + charging > racks.aisles(tiles).size)
+pub fn place(
+  seed: u64,
+  tiles: Grid<Tile>,
+  picking: Size,
+  charging: Size,
+  rows: Rows? = none,
+) -> List<Station> {
+  claim fails == (picking + charging > vacancies(tiles, rows).size)
   claim if succeeds { result.size == picking + charging }
   claim if succeeds { result.count(station => station.kind == :picking) == picking }
   claim if succeeds {
@@ -33,7 +47,7 @@ pub fn place(seed: u64, tiles: Grid<Tile>, picking: Size, charging: Size) -> Lis
 
   claim if succeeds { result.all_distinct(station => station.cell) }
 
-  aisles = racks.aisles(tiles)
+  aisles = vacancies(tiles, rows)
   if picking + charging > aisles.size { fail TooFewAisles { aisles: aisles.size } }
 
   var rng = random.new(seed)

@@ -28,3 +28,19 @@ test "stations that don't fit are refused" {
   expect place(1, tiles_of("#.|.#"), 2, 1) fails TooFewAisles { aisles: 2 }
   expect place(1, tiles_of("#"), 0, 0).is_empty()
 }
+
+const long_rows = Rows { length: 9, lane_width: 1 }
+
+test "with rows, the same preferences hold among the free bays" (seed: u64) {
+  // Lane cells on the wall and beside the racks are passed over.
+  tiles = tiles_of(".####.|......|.#...#|.#...#|......|.#####")
+  stations = place(seed, tiles, 4, 1, long_rows)
+  expect spots(stations, :charging) == Set.of<Text>(["5,0"])
+  expect spots(stations, :picking) == Set.of<Text>(["2,2", "4,2", "2,3", "4,3"])
+}
+
+test "with rows, any free bay is used when the best ones run out" (seed: u64) {
+  stations = place(seed, tiles_of(".###|....|...#|...#|....|.###"), 2, 2, long_rows)
+  expect spots(stations, :picking).union(spots(stations, :charging))
+    == Set.of<Text>(["1,2", "2,2", "1,3", "2,3"])
+}
