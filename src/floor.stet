@@ -4,6 +4,7 @@ part lemmas/floor
 import idmap { Id }
 import ./access
 import ./grid { Cell, Grid }
+import ./layout { Rows }
 import ./network { Network }
 import ./partition { Capacity, times_listed }
 import ./racks { Percent, Tile, is_aisle }
@@ -25,6 +26,19 @@ pub data Recipe {
   capacity: Capacity,
   picking: Size,
   charging: Size,
+  rows: Rows? = none,
+}
+
+// Why a floor with rows can't be made.
+pub type TooFewBays = for_stations(bays: Size) | for_racks(highest_density: Percent)
+
+TooFewBays is Shown {
+  fn text(self) -> LogLine {
+    match self {
+      :for_stations(bays) => "too many stations: the floor's bays have room for {bays}"
+      :for_racks(density) => "too few bays: the highest density that fits is {density}"
+    }
+  }
 }
 
 pub type Floor {
@@ -94,9 +108,18 @@ spec fn are_pockets_sealed(tiles: Grid<Tile>, placed: [Station], zoning: Zoning)
 }
 
 // Returns the racks before any are cleared.
-fn Recipe.clustered(self) -> Grid<Tile> { racks.cluster(@seed, @width, @height, @density) }
+fn Recipe.clustered(self) -> Grid<Tile> { racks.cluster(@seed, @width, @height, @density, @rows) }
 
-// Fails if the stations don't fit, which doesn't depend on the seed.
+// Fails if racks and stations together outnumber the bays.
+fn Recipe.check_bays(self) {
+  (cells, bays) = (@width * @height, layout.sites(@rows, @width, @height).size)
+  room = Size.of(bays - @picking - @charging) else fail TooFewBays.for_stations(bays)
+  if racks.count_for(cells, @density) > room {
+    fail TooFewBays.for_racks(racks.highest_density(cells, room))
+  }
+}
+
+// Fails if the racks and stations don't fit, which doesn't depend on the seed.
 pub fn generate(recipe: Recipe) -> Floor uses nothing {
   claim fails == (recipe.picking + recipe.charging > racks.aisles(recipe.clustered()).size)
   claim if succeeds { result.recipe == recipe }
@@ -125,8 +148,9 @@ pub fn generate(recipe: Recipe) -> Floor uses nothing {
     }
   }
 
+  if recipe.rows is not none { recipe.check_bays() }
   var tiles = recipe.clustered()
-  placed = stations.place(recipe.seed, tiles, recipe.picking, recipe.charging)
+  placed = stations.place(recipe.seed, tiles, recipe.picking, recipe.charging, recipe.rows)
   opened = access.connect(edit tiles, placed.map(station => station.cell))
   zoning = zone(tiles, recipe.capacity, placed, opened.network)
   Floor { recipe, tiles, stations: placed, cleared: opened.cleared, zoning }

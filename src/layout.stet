@@ -13,7 +13,7 @@ fn Rows.is_lane_line(self, y: Size, height: Size) -> Bool {
   if offset == 0 { y == height - 1 } else { offset <= u64(@lane_width) }
 }
 
-// The columns repeat as lanes, bays. Two spans only fit in a u64 when they're added.
+// The columns repeat as lanes, bays. The sum of two spans may not fit in an Int.
 fn Rows.is_lane_column(self, x: Size) -> Bool {
   u64(x) % (u64(@lane_width) + u64(@length)) < u64(@lane_width)
 }

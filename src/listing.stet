@@ -7,7 +7,12 @@ pub fn render(floor: Floor) -> Text uses nothing {
   recipe = floor.recipe
   var text = "floor seed {recipe.seed} width {recipe.width} height {recipe.height}"
   text.add(" density {recipe.density} capacity {recipe.capacity}")
-  text.add(" picking {recipe.picking} charging {recipe.charging}\n")
+  text.add(" picking {recipe.picking} charging {recipe.charging}")
+  if recipe.rows is some(rows) {
+    text.add(" row-length {rows.length} lane-width {rows.lane_width}")
+  }
+
+  text.add("\n")
   for row in map_rows(floor) { text.add("row {row.utf8_lossy()}\n") }
 
   for station in floor.stations {

@@ -1,6 +1,7 @@
 // Checks the rules in SPEC.md and NOTES.md on a floor's text. The checks share no code with the
 // generator.
-import ./floor { Recipe, generate }
+import ./floor { Recipe, TooFewBays, generate }
+import ./layout { Rows }
 import ./racks { Percent }
 import ./stations { TooFewAisles }
 import ./text_reader { Listed, Spot, around, read_back }
@@ -83,23 +84,56 @@ fn check_order(listed: Listed, recipe: Recipe) {
       + List.filled_by(recipe.charging, i => "C{i + 1}")
 }
 
+// Returns the bays, by writing out the repeats of lines and of columns.
+fn bays_of(recipe: Recipe, rows: Rows) -> Set<Spot> {
+  var lines = "", columns = ""
+  while lines.size < recipe.height {
+    is_bottom = lines.size == recipe.height - 1
+    lines.add(if is_bottom { "." } else { "b" + ".".repeat(rows.lane_width) + "b" })
+  }
+
+  while columns.size < recipe.width {
+    columns.add(".".repeat(rows.lane_width) + "b".repeat(rows.length))
+  }
+
+  var bays = Set<Spot>()
+  for y in 0..recipe.height {
+    for x in 0..recipe.width {
+      if lines[y] == 'b' and columns[x] == 'b' { bays.add(Spot { x, y }) }
+    }
+  }
+
+  bays
+}
+
+fn check_lanes(listed: Listed, bays: Set<Spot>) {
+  expect bays.has_all(listed.marked("#PC"))
+  expect listed.cleared.is_empty() and not listed.zones.any(zone => zone.is_sealed)
+
+  // With a robot parked on every station, the other aisles are joined, and pass everything.
+  open = listed.marked(".")
+  expect reached(open.keys()[0], open) == open
+  expect listed.marked("#PC").all(spot => around(spot).any(next => open.has(next)))
+}
+
 // A station is only away from the wall, or from the racks, if no such cell was left for it.
-fn check_placing(listed: Listed, recipe: Recipe) {
+fn check_placing(listed: Listed, recipe: Recipe, sites: Set<Spot>) {
   racks = listed.marked("#+")
-  walls = listed.marked(".PC").filter(spot => {
+  walls = listed.marked(".PC").intersection(sites).filter(spot => {
     spot.x == 0 or spot.y == 0 or spot.x == recipe.width - 1 or spot.y == recipe.height - 1
   })
 
-  fronts = listed.marked(".P").filter(spot => around(spot).any(next => racks.has(next)))
+  fronts = listed.marked(".P")
+    .intersection(sites)
+    .filter(spot => around(spot).any(next => racks.has(next)))
   expect walls.count(spot => listed.marks[spot] == 'C') == min(recipe.charging, walls.size)
   expect fronts.count(spot => listed.marks[spot] == 'P') == min(recipe.picking, fronts.size)
 }
 
 fn check(recipe: Recipe) -> Listed {
   listed = read_back(render(generate(recipe)))
-  expect listed.options.keys()
-    == ["seed", "width", "height", "density", "capacity", "picking", "charging"]
-  expect listed.options.values() == [
+  var names: List<Text> = ["seed", "width", "height", "density", "capacity", "picking", "charging"]
+  var values: List<Text> = [
     "{recipe.seed}",
     "{recipe.width}",
     "{recipe.height}",
@@ -108,9 +142,18 @@ fn check(recipe: Recipe) -> Listed {
     "{recipe.picking}",
     "{recipe.charging}",
   ]
+  var sites = Set.of(listed.marks.keys())
+  if recipe.rows is some(rows) {
+    names += ["row-length", "lane-width"]
+    values += ["{rows.length}", "{rows.lane_width}"]
+    sites = bays_of(recipe, rows)
+    check_lanes(listed, sites)
+  }
+
+  expect listed.options.keys() == names and listed.options.values() == values
   check_racks(listed, recipe)
   check_stations(listed, recipe)
-  check_placing(listed, recipe)
+  check_placing(listed, recipe, sites)
   check_zones(listed, recipe.capacity)
   check_order(listed, recipe)
   listed
@@ -134,6 +177,35 @@ test "any floor keeps the rules, unless its stations don't fit" (
     expect (aisles * 100 - width * height * (100 - density)).abs() <= 50
     return
   }
+}
+
+type Short = Int where 1 <= it <= 5
+
+test "any floor with rows keeps the rules, or is refused with the highest density that fits" (
+  seed: u64,
+  width: Small,
+  height: Small,
+  density: Percent,
+  capacity: Small,
+  picking: Few,
+  charging: Few,
+  length: Small,
+  lane_width: Short,
+) {
+  rows = Rows { length, lane_width }
+  recipe = Recipe { seed, width, height, density, capacity, picking, charging, rows }
+  bays = bays_of(recipe, rows).size
+  fitting = List.filled_by(101, percent => percent).filter(percent => {
+    F64(picking + charging) + (F64(width * height * percent) / 100.0).round() <= F64(bays)
+  })
+
+  highest = fitting.last() else {
+    expect generate(recipe) fails TooFewBays.for_stations(bays)
+    return
+  }
+
+  if density > highest { expect generate(recipe) fails TooFewBays.for_racks(highest) }
+  _ = check(Recipe { ..recipe, density: min(density, highest) })
 }
 
 test "dense floors keep the rules, with racks cleared and zones sealed" {

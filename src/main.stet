@@ -2,6 +2,7 @@
 import cli
 import io
 import ./floor { Floor, Recipe, Side, max_cells }
+import ./layout { Rows, Span }
 import ./listing
 import ./partition { Capacity }
 import ./picture
@@ -26,11 +27,14 @@ data Options {
   capacity: Capacity = 12,  // how many vehicles a zone may hold, at one to a cell
   picking: Size = 6,        // how many picking stations
   charging: Size = 3,       // how many charging stations
+  row_length: Span?,        // stand the racks in rows this long, with lanes between them
+  lane_width: Span?,        // how wide the lanes between rows are (1 by default)
   count: Count = 1,         // how many floors, with seeds that go up from --seed
   out: cli.File?,           // the folder to save floor-SEED.txt and floor-SEED.svg in
 }
   where width <= max_cells / height, "a floor can't have more than 4,294,967,295 cells",
-    u64(count - 1) <= u64.max_value() - seed, "--count goes past the largest seed"
+    u64(count - 1) <= u64.max_value() - seed, "--count goes past the largest seed",
+    lane_width is none or row_length is not none, "--lane-width needs --row-length"
 
 Options is cli.Cli { out as "--out FOLDER" }
 
@@ -44,6 +48,7 @@ fn Options.recipe(self, index: Int) -> Recipe {
     capacity: @capacity,
     picking: @picking,
     charging: @charging,
+    rows: @row_length.map(length => Rows { length, lane_width: @lane_width else 1 }),
   }
 }
 

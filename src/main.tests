@@ -65,6 +65,16 @@ test "each option reaches the floor, and has the default that README.md gives" w
   })
 }
 
+test "the options for rows reach the floor, and a lane is 1 wide by default" with scenarios {
+  with_tool(() => {
+    start = "floor seed 1 width 48 height 32 density 30 capacity 12 picking 6 charging 3"
+    expect run_command("--density 30 --row-length 8 --lane-width 2").stdout.lines()[0]
+      == "{start} row-length 8 lane-width 2"
+    expect run_command("--density 30 --row-length 8").stdout.lines()[0]
+      == "{start} row-length 8 lane-width 1"
+  })
+}
+
 test "saves a floor as text and SVG, and says which racks it cleared" with scenarios {
   with_tool(() => {
     expect run_command("--out new/floors")
@@ -116,6 +126,21 @@ test "refuses stations that don't fit, and makes no folder for them" with scenar
   })
 }
 
+test "refuses what doesn't fit in the bays, and makes no folder for it" with scenarios {
+  with_tool(() => {
+    (arguments, message) = each(
+      ("--row-length 8 --lane-width 2", "too few bays: the highest density that fits is 39"),
+      (
+        "--width 20 --height 1 --density 0 --picking 1 --charging 0 --row-length 4",
+        "too many stations: the floor's bays have room for 0",
+      ),
+    )
+    expect run_command(arguments + each("", " --out floors"))
+      == CommandResult { exit_code: 1, stderr: "depot: {message}\n" }
+    expect not main_host().edit_disk(disk => disk.is_folder("floors"))
+  })
+}
+
 test "refuses options that are out of range" with scenarios {
   with_tool(() => {
     (arguments, message) = each(
@@ -128,6 +153,10 @@ test "refuses options that are out of range" with scenarios {
       ("--count 0", "--count"),
       ("--seed 18446744073709551615 --count 2", "past the largest seed"),
       ("--seed -1", "--seed"),
+      ("--row-length 0", "--row-length"),
+      ("--row-length 3 --lane-width 0", "--lane-width"),
+      ("--lane-width 2", "needs --row-length"),
+      ("--lane-width 1", "needs --row-length"),
       ("--width 65536 --height 65536", "4,294,967,295 cells"),
     )
     outcome = run_command(arguments)

@@ -24,6 +24,13 @@ const blob_spacing = 11.0
 // Returns `density` percent of the cells, to the nearest cell.
 pub fn count_for(cells: Size, density: Percent) -> Size { (cells * density + 50) / 100 }
 
+// Returns the highest density that puts no more than `room` racks on this many cells.
+pub fn highest_density(cells: Size, room: Size) -> Percent {
+  require room < cells
+
+  (room * 100 + 49) / cells
+}
+
 // Puts racks on `density` percent of the cells. With rows, they only go in bays.
 pub fn cluster(
   seed: u64,
