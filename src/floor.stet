@@ -152,12 +152,18 @@ pub fn generate(recipe: Recipe) -> Floor uses nothing {
   var tiles = recipe.clustered()
   placed = stations.place(recipe.seed, tiles, recipe.picking, recipe.charging, recipe.rows)
   opened = access.connect(edit tiles, placed.map(station => station.cell))
-  zoning = zone(tiles, recipe.capacity, placed, opened.network)
+  zoning = zone(tiles, recipe.capacity, recipe.rows, placed, opened.network)
   Floor { recipe, tiles, stations: placed, cleared: opened.cleared, zoning }
 }
 
 // `served` is the aisles that the stations can reach.
-fn zone(tiles: Grid<Tile>, capacity: Capacity, placed: [Station], served: Network) -> Zoning {
+fn zone(
+  tiles: Grid<Tile>,
+  capacity: Capacity,
+  rows: Rows?,
+  placed: [Station],
+  served: Network,
+) -> Zoning {
   proved require every station in placed { is_aisle(tiles, station.cell) }
   proved require placed.all_distinct(station => station.cell)
   proved require access.is_network_of(tiles, placed.map(station => station.cell), served.cells)
@@ -165,7 +171,7 @@ fn zone(tiles: Grid<Tile>, capacity: Capacity, placed: [Station], served: Networ
   claim are_stations_zoned(placed, result) and are_pockets_sealed(tiles, placed, result)
 
   var zoning = Zoning.new(tiles.width, tiles.height)
-  areas = partition.split(tiles, capacity)
+  areas = partition.split(tiles, capacity, rows)
   for at, area in areas {
     invariant zoning.zones.size() == at
     invariant every cell: Cell {
@@ -176,7 +182,12 @@ fn zone(tiles: Grid<Tile>, capacity: Capacity, placed: [Station], served: Networ
     invariant are_marked(zoning, areas, placed, served.cells)
 
     proof partition.area_is_new(areas, at)
-    zoning.add_zone(area, capacity, is_sealed: not placed.is_empty() and not served.has(area[0]))
+    zoning.add_zone(
+      area,
+      capacity,
+      is_sealed: not placed.is_empty() and not served.has(area[0]),
+      is_narrow: partition.is_narrow(tiles, rows, area[0]),
+    )
   }
 
   for at, station in placed {

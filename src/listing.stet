@@ -48,6 +48,7 @@ fn zone_line(zoning: Zoning, id: Id<Zone>) -> Text {
   names = zoning.stations_of(id).map(station => station.name())
   if not names.is_empty() { line.add(" stations {names.join(" ")}") }
   if zone.is_sealed { line.add(" sealed") }
+  if zone.is_narrow { line.add(" narrow") }
   line + "\n"
 }
 

@@ -33,11 +33,23 @@ fn check_zones(listed: Listed, capacity: Int) {
 
   expect Set.of(owners.keys()) == aisles
 
-  // No two zones that touch would have fit in one.
+  // No two zones of a kind that touch would have fit in one.
   for cell, owner in owners {
     for other in around(cell).filter_map(next => owners.get(next)) {
       expect other == owner
+        or listed.zones[owner].is_narrow != listed.zones[other].is_narrow
         or listed.zones[owner].cells.size + listed.zones[other].cells.size > capacity
+    }
+  }
+}
+
+fn check_narrow(listed: Listed, has_rows: Bool) {
+  aisles = listed.marked(".+PC")
+  for zone in listed.zones {
+    for cell in zone.cells {
+      exits = around(cell).filter(next => aisles.has(next))
+      is_narrow = exits.all(next => next.x == cell.x) or exits.all(next => next.y == cell.y)
+      expect zone.is_narrow == (has_rows and is_narrow)
     }
   }
 }
@@ -155,6 +167,7 @@ fn check(recipe: Recipe) -> Listed {
   check_stations(listed, recipe)
   check_placing(listed, recipe, sites)
   check_zones(listed, recipe.capacity)
+  check_narrow(listed, has_rows: recipe.rows is not none)
   check_order(listed, recipe)
   listed
 }

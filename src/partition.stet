@@ -1,5 +1,6 @@
 // Splits the aisles into small connected areas, one for each zone.
 import ./grid { Cell, Grid, touches }
+import ./layout { Rows }
 import ./racks { Tile, is_aisle }
 import ./routes { is_connected, is_grown }
 
@@ -9,23 +10,45 @@ pub type Capacity = Int where it >= 1
 // A cell that a growing area could take next.
 data Candidate { cell: Cell, free_neighbors: Int, distance: Int }
 
-// Returns the areas in the reading order of their first cells.
-pub fn split(tiles: Grid<Tile>, capacity: Capacity) -> List<List<Cell>> {
+// True if robots can't pass each other on this aisle cell. Only a floor with rows has narrow cells.
+pub fn is_narrow(tiles: Grid<Tile>, rows: Rows?, cell: Cell) -> Bool {
+  if rows is none { return false }
+  is_blocked(tiles, cell.x - 1, cell.y) and is_blocked(tiles, cell.x + 1, cell.y)
+    or is_blocked(tiles, cell.x, cell.y - 1) and is_blocked(tiles, cell.x, cell.y + 1)
+}
+
+// True for a rack or the outer wall.
+fn is_blocked(tiles: Grid<Tile>, x: Int, y: Int) -> Bool {
+  not (0 <= x < tiles.width and 0 <= y < tiles.height and is_aisle(tiles, Cell { x, y }))
+}
+
+// Returns the areas in the reading order of their first cells. An area's cells are all narrow, or
+// none is.
+pub fn split(tiles: Grid<Tile>, capacity: Capacity, rows: Rows? = none) -> List<List<Cell>> {
   claim every cell: Cell { times_listed(result, cell) == Int(is_aisle(tiles, cell)) }
   claim every area in result { 1 <= area.size <= capacity and is_connected(area) }
 
-  // A cell that an area has taken becomes a rack in this copy, so the aisles left are the free
-  // ones.
-  var free = copy tiles, areas = List<List<Cell>>()
+  // Each of these grids has one kind of aisle, and racks everywhere else. A cell that an area has
+  // taken becomes a rack too, so the aisles left are the free ones.
+  var wide = copy tiles, narrow = Grid.filled(tiles.width, tiles.height, Tile.rack)
   aisles = racks.aisles(tiles)
+  for cell in aisles {
+    if not is_narrow(tiles, rows, cell) { continue }
+    wide.set(cell, :rack)
+    narrow.set(cell, :aisle)
+  }
+
+  var areas = List<List<Cell>>()
   for at, start in aisles {
     // Each aisle cell is either still free or in one area.
     invariant every cell: Cell {
-      times_listed(areas, cell) + Int(is_aisle(free, cell)) == Int(is_aisle(tiles, cell))
+      times_listed(areas, cell) + Int(is_aisle(wide, cell)) + Int(is_aisle(narrow, cell))
+        == Int(is_aisle(tiles, cell))
     }
 
-    invariant every cell in aisles[..at] { not is_aisle(free, cell) }
+    invariant every cell in aisles[..at] { not is_aisle(wide, cell) and not is_aisle(narrow, cell) }
 
+    edit free = if is_narrow(tiles, rows, start) { narrow } else { wide }
     if not is_aisle(free, start) { continue }
     area = grow(edit free, start, capacity)
     proof routes.grown_area_is_connected(area)

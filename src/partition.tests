@@ -1,13 +1,13 @@
 import ./drawings { tiles_of }
 
 // Returns the drawing with each area's letter on its cells.
-fn lettered(drawing: Str, capacity: Capacity) -> Text {
-  var rows = drawing.split('|').map(row => copy row.bytes)
-  for index, area in split(tiles_of(drawing), capacity) {
-    for cell in area { rows[cell.y][cell.x] = 'a' + u8(index) }
+fn lettered(drawing: Str, capacity: Capacity, rows: Rows? = none) -> Text {
+  var lines = drawing.split('|').map(row => copy row.bytes)
+  for index, area in split(tiles_of(drawing), capacity, rows) {
+    for cell in area { lines[cell.y][cell.x] = 'a' + u8(index) }
   }
 
-  rows.map(row => row.utf8_lossy()).join("|")
+  lines.map(row => row.utf8_lossy()).join("|")
 }
 
 test "an open floor is split into squares" {
@@ -20,6 +20,12 @@ test "a corridor is split along its length" {
 
 test "an area doesn't cross a rack or a corner, whatever its capacity" {
   expect lettered("..#.|##.#", Int.max_value()) == "aa#b|##c#"
+}
+
+test "with rows, a narrow stretch doesn't take the junction at its end" {
+  drawing = ".###.|.....|.###."
+  expect lettered(drawing, 12) == "a###a|aaaaa|a###a"
+  expect lettered(drawing, 12, Rows { length: 3, lane_width: 1 }) == "a###b|cddde|f###g"
 }
 
 test "a capacity of 1 gives each cell its own area" { expect lettered("..|#.", 1) == "ab|#c" }

@@ -2,7 +2,14 @@
 // anything that README.md doesn't describe.
 
 pub data Spot { x: Int, y: Int }
-pub data ListedZone { capacity: Int, cells: List<Spot>, stations: List<Text>, is_sealed: Bool }
+
+pub data ListedZone {
+  capacity: Int,
+  cells: List<Spot>,
+  stations: List<Text>,
+  is_sealed: Bool,
+  is_narrow: Bool,
+}
 
 pub data Listed {
   options: Map<Text, Text> = Map(),
@@ -50,12 +57,13 @@ pub fn read_back(text: Str) -> Listed {
 
 // `rest` is what follows the word "cells".
 fn zone_in(capacity: Int, rest: Str) -> ListedZone {
-  (cells, names) = rest.trim_suffix(" sealed").cut_text(" stations ")
+  (cells, names) = rest.trim_suffix(" narrow").trim_suffix(" sealed").cut_text(" stations ")
   ListedZone {
     capacity,
     cells: cells.words().map(word => spot_in(word)),
     stations: (names else "").words().map(word => "{word}"),
-    is_sealed: rest.ends_with(" sealed"),
+    is_sealed: rest.trim_suffix(" narrow").ends_with(" sealed"),
+    is_narrow: rest.ends_with(" narrow"),
   }
 }
 

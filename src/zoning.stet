@@ -4,8 +4,9 @@ import ./grid { Cell, Grid }
 import ./partition { Capacity }
 import ./stations { Station }
 
-// Zones are numbered from 1. A zone is sealed if it's cut off from the floor's stations.
-pub data Zone { number: Int, capacity: Capacity, is_sealed: Bool }
+// Zones are numbered from 1. A zone is sealed if it's cut off from the floor's stations, and
+// narrow if its cells are.
+pub data Zone { number: Int, capacity: Capacity, is_sealed: Bool, is_narrow: Bool }
 
 pub type Zoning {
   pub readonly zones: IdMap<Zone> = IdMap.new(),
@@ -62,6 +63,7 @@ pub fn Zoning.add_zone(
   cells: [Cell],
   capacity: Capacity,
   is_sealed: Bool,
+  is_narrow: Bool,
 ) -> ignorable Id<Zone> {
   proved require cells.size <= capacity and cells.all_distinct(cell => cell)
   proved require every cell in cells { @owner_of(cell) is none }
@@ -69,7 +71,7 @@ pub fn Zoning.add_zone(
   claim every id: Id<Zone> {
     @zones.get(id)
       == if id == result {
-        some(Zone { number: @zones.size(), capacity, is_sealed })
+        some(Zone { number: @zones.size(), capacity, is_sealed, is_narrow })
       } else {
         (old @zones).get(id)
       }
@@ -79,7 +81,7 @@ pub fn Zoning.add_zone(
     @owner_of(cell) == if cells.has(cell) { some(result) } else { (old self).owner_of(cell) }
   }
 
-  zone = @zones.add(Zone { number: @zones.size() + 1, capacity, is_sealed })
+  zone = @zones.add(Zone { number: @zones.size() + 1, capacity, is_sealed, is_narrow })
   sorted = cells.sorted_by(cell => cell.reading_order())
   for at, cell in sorted {
     invariant every other: Cell {
@@ -147,13 +149,13 @@ test "a zone finds its cells and stations, and a cell finds its zone" {
   (left, middle, right) = (Cell { x: 0, y: 0 }, Cell { x: 1, y: 0 }, Cell { x: 3, y: 0 })
   station = Station { kind: :picking, number: 1, cell: middle }
   var zoning = Zoning.new(4, 1)
-  zoning.add_zone([middle, left], 2, false)
-  zoning.add_zone([right], 2, true)
+  zoning.add_zone([middle, left], 2, is_sealed: false, is_narrow: true)
+  zoning.add_zone([right], 2, is_sealed: true, is_narrow: false)
   zoning.add_station(station)
 
   [first, second] = zoning.zones.ids() else panic("two zones were added")
   expect zoning.cells_of(first) == [left, middle] and zoning.cells_of(second) == [right]
   expect zoning.stations_of(first) == [station] and zoning.stations_of(second).is_empty()
-  expect zoning.zone_at(right) == Zone { number: 2, capacity: 2, is_sealed: true }
+  expect zoning.zone_at(right) == Zone { number: 2, capacity: 2, is_sealed: true, is_narrow: false }
   expect zoning.zone_at(Cell { x: 2, y: 0 }) is none
 }
