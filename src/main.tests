@@ -56,6 +56,164 @@ test "prints the floor that README.md shows" with scenarios {
   })
 }
 
+test "prints rows of racks, with a zone for each junction and each narrow stretch" with scenarios {
+  arguments = "--width 9 --height 6 --density 44 --picking 0 --charging 0 --row-length 3"
+  expected = """
+    floor seed 1 width 9 height 6 density 44 capacity 12 picking 0 charging 0 row-length 3 lane-width 1
+    row .###.###.
+    row .........
+    row .###.###.
+    row .###.###.
+    row .........
+    row .###.###.
+    zone 1 capacity 12 cells 0,0 narrow
+    zone 2 capacity 12 cells 4,0 narrow
+    zone 3 capacity 12 cells 8,0 narrow
+    zone 4 capacity 12 cells 0,1
+    zone 5 capacity 12 cells 1,1 2,1 3,1 narrow
+    zone 6 capacity 12 cells 4,1
+    zone 7 capacity 12 cells 5,1 6,1 7,1 narrow
+    zone 8 capacity 12 cells 8,1
+    zone 9 capacity 12 cells 0,2 0,3 narrow
+    zone 10 capacity 12 cells 4,2 4,3 narrow
+    zone 11 capacity 12 cells 8,2 8,3 narrow
+    zone 12 capacity 12 cells 0,4
+    zone 13 capacity 12 cells 1,4 2,4 3,4 narrow
+    zone 14 capacity 12 cells 4,4
+    zone 15 capacity 12 cells 5,4 6,4 7,4 narrow
+    zone 16 capacity 12 cells 8,4
+    zone 17 capacity 12 cells 0,5 narrow
+    zone 18 capacity 12 cells 4,5 narrow
+    zone 19 capacity 12 cells 8,5 narrow
+    """
+  with_tool(() => {
+    expect run_command(arguments) == CommandResult { stdout: "{expected}\n" }
+  })
+}
+
+test "prints rows longer than the floor, and splits their lanes by capacity" with scenarios {
+  arguments =
+    "--width 5 --height 4 --density 40 --capacity 3 --picking 0 --charging 0 --row-length 100"
+  expected = """
+    floor seed 1 width 5 height 4 density 40 capacity 3 picking 0 charging 0 row-length 100 lane-width 1
+    row .####
+    row .....
+    row .####
+    row .....
+    zone 1 capacity 3 cells 0,0 narrow
+    zone 2 capacity 3 cells 0,1
+    zone 3 capacity 3 cells 1,1 2,1 3,1 narrow
+    zone 4 capacity 3 cells 4,1 narrow
+    zone 5 capacity 3 cells 0,2 narrow
+    zone 6 capacity 3 cells 0,3
+    zone 7 capacity 3 cells 1,3 2,3 3,3 narrow
+    zone 8 capacity 3 cells 4,3 narrow
+    """
+  with_tool(() => {
+    expect run_command(arguments) == CommandResult { stdout: "{expected}\n" }
+  })
+}
+
+test "prints lanes two wide, where no zone is narrow" with scenarios {
+  arguments = "--width 10 --height 8 --density 30 --capacity 100"
+    + " --picking 0 --charging 0 --row-length 3 --lane-width 2"
+  expected = """
+    floor seed 1 width 10 height 8 density 30 capacity 100 picking 0 charging 0 row-length 3 lane-width 2
+    row ..###..###
+    row ..........
+    row ..........
+    row ..###..###
+    row ..###..###
+    row ..........
+    row ..........
+    row ..###..###
+    zone 1 capacity 100 cells 0,0 1,0 5,0 6,0 0,1 1,1 2,1 3,1 4,1 5,1 6,1 7,1 8,1 9,1 0,2 1,2 2,2 3,2 4,2 5,2 6,2 7,2 8,2 9,2 0,3 1,3 5,3 6,3 0,4 1,4 5,4 6,4 0,5 1,5 2,5 3,5 4,5 5,5 6,5 7,5 8,5 9,5 0,6 1,6 2,6 3,6 4,6 5,6 6,6 7,6 8,6 9,6 0,7 1,7 5,7 6,7
+    """
+  with_tool(() => {
+    expect run_command(arguments) == CommandResult { stdout: "{expected}\n" }
+  })
+}
+
+test "prints rows with empty bays, whose racks still gather in blobs" with scenarios {
+  arguments = "--seed 3 --width 14 --height 7 --density 28 --capacity 100"
+    + " --picking 0 --charging 0 --row-length 6"
+  expected = """
+    floor seed 3 width 14 height 7 density 28 capacity 100 picking 0 charging 0 row-length 6 lane-width 1
+    row .#....#.#####.
+    row ..............
+    row .#...##.#####.
+    row ....###.####..
+    row ..............
+    row ...####.#.....
+    row ..............
+    zone 1 capacity 100 cells 0,0 narrow
+    zone 2 capacity 100 cells 2,0 3,0 4,0 5,0 2,1 3,1 4,1 5,1 2,2 3,2 4,2 0,3 1,3 2,3 3,3 0,4 1,4 2,4 3,4 0,5 1,5 2,5 0,6 1,6 2,6
+    zone 3 capacity 100 cells 7,0 narrow
+    zone 4 capacity 100 cells 13,0 narrow
+    zone 5 capacity 100 cells 0,1
+    zone 6 capacity 100 cells 1,1 narrow
+    zone 7 capacity 100 cells 6,1 narrow
+    zone 8 capacity 100 cells 7,1
+    zone 9 capacity 100 cells 8,1 9,1 10,1 11,1 12,1 narrow
+    zone 10 capacity 100 cells 13,1
+    zone 11 capacity 100 cells 0,2 narrow
+    zone 12 capacity 100 cells 7,2 7,3 narrow
+    zone 13 capacity 100 cells 13,2 narrow
+    zone 14 capacity 100 cells 12,3 13,3 9,4 10,4 11,4 12,4 13,4 9,5 10,5 11,5 12,5 13,5 9,6 10,6 11,6 12,6 13,6
+    zone 15 capacity 100 cells 4,4 5,4 6,4 narrow
+    zone 16 capacity 100 cells 7,4
+    zone 17 capacity 100 cells 8,4 narrow
+    zone 18 capacity 100 cells 7,5 narrow
+    zone 19 capacity 100 cells 3,6 4,6 5,6 6,6 narrow
+    zone 20 capacity 100 cells 7,6
+    zone 21 capacity 100 cells 8,6 narrow
+    """
+  with_tool(() => {
+    expect run_command(arguments) == CommandResult { stdout: "{expected}\n" }
+  })
+}
+
+test "prints stations in the last free bays" with scenarios {
+  arguments = "--seed 7 --width 9 --height 6 --density 41 --picking 1 --charging 1 --row-length 3"
+  expected = """
+    floor seed 7 width 9 height 6 density 41 capacity 12 picking 1 charging 1 row-length 3 lane-width 1
+    row .###.###.
+    row .........
+    row .###.###.
+    row .###.#P#.
+    row .........
+    row .###.#C#.
+    station P1 picking at 6,3
+    station C1 charging at 6,5
+    zone 1 capacity 12 cells 0,0 narrow
+    zone 2 capacity 12 cells 4,0 narrow
+    zone 3 capacity 12 cells 8,0 narrow
+    zone 4 capacity 12 cells 0,1
+    zone 5 capacity 12 cells 1,1 2,1 3,1 narrow
+    zone 6 capacity 12 cells 4,1
+    zone 7 capacity 12 cells 5,1 6,1 7,1 narrow
+    zone 8 capacity 12 cells 8,1
+    zone 9 capacity 12 cells 0,2 0,3 narrow
+    zone 10 capacity 12 cells 4,2 4,3 narrow
+    zone 11 capacity 12 cells 8,2 8,3 narrow
+    zone 12 capacity 12 cells 6,3 stations P1 narrow
+    zone 13 capacity 12 cells 0,4
+    zone 14 capacity 12 cells 1,4 2,4 3,4 narrow
+    zone 15 capacity 12 cells 4,4
+    zone 16 capacity 12 cells 5,4 narrow
+    zone 17 capacity 12 cells 6,4
+    zone 18 capacity 12 cells 7,4 narrow
+    zone 19 capacity 12 cells 8,4
+    zone 20 capacity 12 cells 0,5 narrow
+    zone 21 capacity 12 cells 4,5 narrow
+    zone 22 capacity 12 cells 6,5 stations C1 narrow
+    zone 23 capacity 12 cells 8,5 narrow
+    """
+  with_tool(() => {
+    expect run_command(arguments) == CommandResult { stdout: "{expected}\n" }
+  })
+}
+
 test "each option reaches the floor, and has the default that README.md gives" with scenarios {
   with_tool(() => {
     given = "--seed 2 --width 9 --height 8 --density 7 --capacity 6 --picking 5 --charging 4"
