@@ -254,6 +254,18 @@ test "each saved picture is well formed, and shows the floor in the text beside 
   })
 }
 
+test "a batch with rows saves the floors that it would print, and their pictures" with scenarios {
+  with_tool(() => {
+    options = "--width 20 --height 12 --row-length 6"
+    expect run_command("{options} --count 2 --out floors").exit_code == 0
+    for seed in 1..=2 {
+      text = run_command("{options} --seed {seed}").stdout
+      expect text.contains(" narrow") and read_file("floors/floor-{seed}.txt") == text
+      check_picture(read_file("floors/floor-{seed}.svg") else panic("no picture was saved"), text)
+    }
+  })
+}
+
 test "each floor of a batch is the one that its seed gives alone" with scenarios {
   with_tool(() => {
     (first, second) = (run_command("--seed 8").stdout, run_command("--seed 9").stdout)

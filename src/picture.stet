@@ -11,6 +11,7 @@ const cell_size = 20
 const margin = 20
 const header_height = 76
 const legend_width = 600
+const narrow_entry_width = 120   // added to the legend of a floor with rows
 const caption_letter_width = 10  // on average, in a wide font
 
 // The styles, and the symbols for racks and stations, which are drawn for cells of 20 pixels.
@@ -20,12 +21,19 @@ const zone_colors: List<Text> = [
   "#d5e8f7", "#fcecc6", "#d9efd5", "#f8dcdf", "#e5ddf5", "#cdeeea", "#f3f4cb", "#fbdfc9",
 ]
 
+// A narrow zone is striped with a deeper shade of the zone color at the same position.
+const stripe_colors: List<Text> = [
+  "#74b3e8", "#f0bd45", "#7fc972", "#ee8f9c", "#ad93e6", "#57c7b9", "#c5c947", "#f59d5c",
+]
+
+const narrow_fills = List.filled_by(stripe_colors.size, at => "url(#narrow-{at})")
 const sealed_color = "#cbd0d6"
 
 pub fn render(floor: Floor) -> Text uses nothing {
   recipe = floor.recipe
   (map_width, map_height) = (recipe.width * cell_size, recipe.height * cell_size)
-  header_width = max(legend_width, caption(floor).char_count() * caption_letter_width)
+  legend_end = legend_width + if recipe.rows is none { 0 } else { narrow_entry_width }
+  header_width = max(legend_end, caption(floor).char_count() * caption_letter_width)
   width = max(map_width, header_width) + 2 * margin
   height = header_height + map_height + margin
   zones = floor.zoning.zones.ids()
@@ -33,7 +41,7 @@ pub fn render(floor: Floor) -> Text uses nothing {
   picture: Html = """
     <svg xmlns="http://www.w3.org/2000/svg" width="{width}" height="{height}" viewBox="0 0 {width} {height}">
     <title>Depot floor {recipe.seed}</title>
-    {definitions}<rect width="{width}" height="{height}" fill="#fff"/>
+    {definitions}{stripe_patterns(floor)}<rect width="{width}" height="{height}" fill="#fff"/>
     {header(floor)}
     <g transform="translate({margin} {header_height})">
     <rect width="{map_width}" height="{map_height}" fill="url(#rack)"/>
@@ -56,8 +64,9 @@ fn top(cell: Cell) -> Int { cell.y * cell_size }
 fn caption(floor: Floor) -> Text {
   recipe = floor.recipe
   zones = floor.zoning.zones.size().with_noun("zone", "zones")
+  spans = recipe.rows.map(rows => " · row length {rows.length} · lane width {rows.lane_width}")
   "Seed {recipe.seed} · {recipe.width} × {recipe.height} · {recipe.density}% racks"
-    + " · {zones} of capacity {recipe.capacity}"
+    + " · {zones} of capacity {recipe.capacity}{spans else ""}"
 }
 
 // Returns the caption and the legend.
@@ -71,14 +80,34 @@ fn header(floor: Floor) -> Html {
     <rect x="160" width="20" height="20" fill="{sealed_color}"/><text x="186" y="14">sealed zone</text>
     {cleared_mark(280, 0)}<text x="306" y="14">cleared rack</text>
     {station_mark(:picking, "P", 400, 0)}<text x="426" y="14">picking</text>
-    {station_mark(:charging, "C", 500, 0)}<text x="526" y="14">charging</text>
+    {station_mark(:charging, "C", 500, 0)}<text x="526" y="14">charging</text>{narrow_entry(floor)}
     </g>
     </g>
     """
 }
 
-// Returns a color for each zone, in order. Zones that touch differ while the colors last, and their
-// borders tell them apart after that.
+fn narrow_entry(floor: Floor) -> Html {
+  if floor.recipe.rows is none { return "" }
+  """
+    <rect x="{legend_width}" width="20" height="20" fill="{narrow_fills[0]}"/><text x="{legend_width + 26}" y="14">narrow zone</text>
+    """
+}
+
+// These aren't in definitions.svg, which every picture has, because only rows need them.
+fn stripe_patterns(floor: Floor) -> Html {
+  if floor.recipe.rows is none { return "" }
+  "<defs>{List.filled_by(stripe_colors.size, at => stripe_pattern(at))}</defs>"
+}
+
+fn stripe_pattern(at: Int) -> Html {
+  """
+    <pattern id="narrow-{at}" width="7" height="7" patternUnits="userSpaceOnUse" patternTransform="rotate(45)"><rect width="7" height="7" fill="{zone_colors[at]}"/><rect width="3.5" height="7" fill="{stripe_colors[at]}"/></pattern>
+
+    """
+}
+
+// Returns a color for each zone, in order, which is striped if the zone is narrow. Zones that touch
+// differ while the colors last, and their borders tell them apart after that.
 fn choose_colors(floor: Floor) -> List<Str> {
   var colors = List<Str>()
   for index, id in floor.zoning.zones.ids() {
@@ -87,11 +116,11 @@ fn choose_colors(floor: Floor) -> List<Str> {
       .filter_map(cell => colors.get((try floor.zoning.zone_at(cell)).number - 1))
 
     // Each zone starts one color further on, so that they're all used.
-    choices = List.filled_by(zone_colors.size, turn => (index + turn) % zone_colors.size)
-    choice = choices.first_where(choice => not taken.has(zone_colors[choice])) else choices[0]
-    colors.push(
-      if floor.zoning.zones.at(id).is_sealed { sealed_color } else { zone_colors[choice] }
-    )
+    zone = floor.zoning.zones.at(id)
+    palette = if zone.is_narrow { narrow_fills[..] } else { zone_colors[..] }
+    choices = List.filled_by(palette.size, turn => (index + turn) % palette.size)
+    choice = choices.first_where(choice => not taken.has(palette[choice])) else choices[0]
+    colors.push(if zone.is_sealed { sealed_color } else { palette[choice] })
   }
 
   colors

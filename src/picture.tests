@@ -1,5 +1,6 @@
 import ./element_reader { parse }
-import ./floor { Recipe, generate }
+import ./floor { Recipe, TooFewBays, generate }
+import ./layout { Rows }
 import ./listing
 import ./picture_reader { check_picture }
 import ./racks { Percent }
@@ -76,6 +77,43 @@ test "any picture is well formed, and shows the floor that its text lists" (
 ) {
   recipe = Recipe { seed, width, height, density, capacity, picking, charging }
   made = generate(recipe) catch TooFewAisles { .. } { return }
+  check_picture(render(made), listing.render(made))
+}
+
+type Short = Int where 1 <= it <= 3
+
+test "any picture with rows shows the floor that its text lists, with narrow zones striped" (
+  seed: u64,
+  width: Small,
+  height: Small,
+  density: Percent,
+  capacity: Small,
+  picking: Short,
+  length: Small,
+  lane_width: Short,
+) {
+  rows = Rows { length, lane_width }
+  recipe = Recipe { seed, width, height, density, capacity, picking, charging: 1, rows }
+  made = generate(recipe) catch TooFewBays(reason) {
+    :for_racks(highest) = reason else return
+    generate(Recipe { ..recipe, density: highest })
+  }
+
+  check_picture(render(made), listing.render(made))
+}
+
+test "the page has room for the longest caption of a floor with rows" {
+  made = generate(Recipe {
+    seed: u64.max_value(),
+    width: 4,
+    height: 3,
+    density: 0,
+    capacity: Int.max_value(),
+    picking: 0,
+    charging: 0,
+    rows: Rows { length: Int.max_value(), lane_width: Int.max_value() },
+  })
+
   check_picture(render(made), listing.render(made))
 }
 

@@ -1,7 +1,7 @@
 // Parses a picture as XML, and checks that it shows the floor that a text lists. It shares no code
 // with the generator.
 import ./element_reader { Element, parse }
-import ./text_reader { Listed, ListedZone, Spot, number_in, read_back }
+import ./text_reader { Listed, ListedZone, Spot, around, number_in, read_back }
 
 const cell_size = 20
 const square: Text = "h20v20h-20z"
@@ -65,6 +65,36 @@ fn check_zones(map: Element, listed: Listed, sealed_color: Str) {
   }
 }
 
+// Returns the two colors of each pattern of stripes, by the fill that refers to it.
+fn stripes_of(page: Element) -> Map<Text, (Text, Text)> {
+  var stripes = Map<Text, (Text, Text)>()
+  for pattern in page.descendants() {
+    if pattern.name != "pattern" or pattern.get("id") == "rack" { continue }
+    [ground, stripe] = pattern.children else panic("a pattern of stripes has two parts")
+    expect ground.get("fill") != stripe.get("fill") and ground.get("width") != stripe.get("width")
+    stripes["url(#{pattern.get("id")})"] = (ground.get("fill"), stripe.get("fill"))
+  }
+
+  stripes
+}
+
+// Just the narrow zones are striped, and two that touch have stripes of different colors.
+fn check_narrow(map: Element, listed: Listed, stripes: Map<Text, (Text, Text)>) {
+  var painted = Map<Spot, (Int, Text)>()
+  for index, shape in map.with_class("zone") {
+    (zone, fill) = (listed.zones[index], shape.children[1].get("fill"))
+    expect stripes.has(fill) == zone.is_narrow and fill.starts_with("#") != zone.is_narrow
+    (_, color) = stripes.get(fill) else continue
+    for cell in zone.cells { painted[cell] = (index, color) }
+  }
+
+  for cell, (index, color) in painted {
+    for (other, other_color) in around(cell).filter_map(next => painted.get(next)) {
+      expect other == index or other_color != color
+    }
+  }
+}
+
 // Each zone has its number on a cell with no station, if it has such a cell.
 fn check_numbers(map: Element, listed: Listed) {
   labels = map.with_class("number")
@@ -106,7 +136,7 @@ fn check_layers(map: Element, width: Int, height: Int) {
 }
 
 // The page has room for the whole map, and defines each symbol that it uses.
-fn check_page(page: Element, map: Element, width: Int, height: Int) {
+fn check_page(page: Element, map: Element, width: Int, height: Int, has_rows: Bool) {
   expect page.get("xmlns") == "http://www.w3.org/2000/svg"
   expect page.name == "svg"
     and page.get("viewBox") == "0 0 {page.get("width")} {page.get("height")}"
@@ -118,7 +148,8 @@ fn check_page(page: Element, map: Element, width: Int, height: Int) {
   ids = elements
     .filter(element => element.attributes.has("id"))
     .map(element => "{element.get("id")}")
-  expect ids.sorted() == ["charging", "cleared", "picking", "rack"]
+  stripes = List.filled_by(if has_rows { 8 } else { 0 }, at => "narrow-{at}")
+  expect ids.sorted() == ["charging", "cleared"] + stripes + ["picking", "rack"]
   expect elements.all(element => element.name != "use" or ids.has("{element.get("href")[1..]}"))
 }
 
@@ -149,16 +180,22 @@ pub fn check_picture(svg: Str, text: Str) {
   options = listed.options
   zones = listed.zones.size.with_noun("zone", "zones")
   expect page.children[0].text == "Depot floor {options["seed"]}"
-  expect header.with_class("caption")[0].text.split_text(" · ").list() == [
+  var caption: List<Text> = [
     "Seed {options["seed"]}",
     "{options["width"]} × {options["height"]}",
     "{options["density"]}% racks",
     "{zones} of capacity {options["capacity"]}",
   ]
+  has_rows = options.has("row-length")
+  if has_rows {
+    caption += ["row length {options["row-length"]}", "lane width {options["lane-width"]}"]
+  }
+
+  expect header.with_class("caption")[0].text == caption.join(" · ")
 
   (width, height) =
     (number_in(options["width"]) * cell_size, number_in(options["height"]) * cell_size)
-  check_page(page, map, width, height)
+  check_page(page, map, width, height, has_rows)
   check_header_fits(page, header)
   check_layers(map, width, height)
   check_marks(map, listed)
@@ -168,4 +205,9 @@ pub fn check_picture(svg: Str, text: Str) {
   legend = header.with_class("legend")[0].children
   at = legend.find_where(entry => entry.text == "sealed zone") else panic("not in the legend")
   check_zones(map, listed, sealed_color: legend[at - 1].get("fill"))
+
+  stripes = stripes_of(page)
+  check_narrow(map, listed, stripes)
+  narrow_at = legend.find_where(entry => entry.text == "narrow zone")
+  expect (narrow_at is some(entry) and stripes.has(legend[entry - 1].get("fill"))) == has_rows
 }
