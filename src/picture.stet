@@ -3,7 +3,7 @@ import idmap { Id }
 import markup
 import ./floor { Floor }
 import ./grid { Cell }
-import ./stations { Kind }
+import ./stations { Kind, Station }
 import ./zoning { Zone }
 
 // These are in pixels.
@@ -49,7 +49,7 @@ pub fn render(floor: Floor) -> Text uses nothing {
     {floor.cleared.map(cell => cleared_mark(left(cell), top(cell)))}
     {zones.filter_map(id => zone_label(floor, id))}
     <rect class="wall" width="{map_width}" height="{map_height}"/>
-    {floor.stations.map(station => station_mark(station.kind, station.name(), left(station.cell), top(station.cell)))}
+    {floor.stations.map(station => station_on_map(floor, station))}
     </g>
     </svg>
 
@@ -159,6 +159,17 @@ fn zone_label(floor: Floor, id: Id<Zone>) -> Html? {
 }
 
 fn cleared_mark(x: Int, y: Int) -> Html { "<use href='#cleared' x='{x}' y='{y}'/>" }
+
+// A station is drawn smaller in a narrow zone, since it may be on the only cell that shows stripes.
+fn station_on_map(floor: Floor, station: Station) -> Html {
+  (x, y) = (left(station.cell), top(station.cell))
+  mark = station_mark(station.kind, station.name(), x, y)
+  if floor.zoning.zone_at(station.cell) is not some(Zone { is_narrow: true, .. }) { return mark }
+
+  (middle_x, middle_y) = (x + cell_size / 2, y + cell_size / 2)
+  shrink = "translate({middle_x} {middle_y}) scale(0.7) translate(-{middle_x} -{middle_y})"
+  "<g class='inset' transform='{shrink}'>{mark}</g>"
+}
 
 fn station_mark(kind: Kind, name: Str, x: Int, y: Int) -> Html {
   shape: Html = match kind {

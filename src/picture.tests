@@ -102,6 +102,22 @@ test "any picture with rows shows the floor that its text lists, with narrow zon
   check_picture(render(made), listing.render(made))
 }
 
+test "a station leaves the stripes of its narrow zone showing" {
+  made = generate(Recipe {
+    seed: 7,
+    width: 9,
+    height: 6,
+    density: 41,
+    capacity: 12,
+    picking: 1,
+    charging: 1,
+    rows: Rows { length: 3, lane_width: 1 },
+  })
+
+  expect render(made).count("class='inset'") == 2
+  check_picture(render(made), listing.render(made))
+}
+
 test "the page has room for the longest caption of a floor with rows" {
   made = generate(Recipe {
     seed: u64.max_value(),

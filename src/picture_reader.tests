@@ -120,6 +120,28 @@ fn check_marks(map: Element, listed: Listed) {
   expect map.with_class("station").map(label => label.center()) == listed.stations.values()
 }
 
+// Checks that just the stations of narrow zones are shrunk, each about the middle of its cell.
+// Returns the map with their marks taken out of the groups that shrink them.
+fn unshrunk(map: Element, listed: Listed) -> Element {
+  var children = List<Element>(), shrunk = Set<Text>()
+  for child in map.children {
+    if child.attributes.get("class") != "inset" {
+      children.push(child)
+      continue
+    }
+
+    [_, name] = child.children else panic("a station has a shape and a name")
+    (x, y) = (name.number("x"), name.number("y"))
+    expect child.get("transform") == "translate({x} {y}) scale(0.7) translate(-{x} -{y})"
+    shrunk.add(name.text)
+    children += child.children
+  }
+
+  expect shrunk
+    == Set.of(listed.zones.filter(zone => zone.is_narrow).flat_map(zone => zone.stations))
+  Element { ..map, children }
+}
+
 // The racks are a background that the zones cover, and the marks go on top of the zones.
 fn check_layers(map: Element, width: Int, height: Int) {
   background = map.children[0]
@@ -176,7 +198,9 @@ fn check_header_fits(page: Element, header: Element) {
 
 pub fn check_picture(svg: Str, text: Str) {
   (page, listed) = (parse(svg), read_back(text))
-  [header, map] = page.children.filter(child => child.name == "g") else panic("expected two groups")
+  [header, body] =
+    page.children.filter(child => child.name == "g") else panic("expected two groups")
+  map = unshrunk(body, listed)
   options = listed.options
   zones = listed.zones.size.with_noun("zone", "zones")
   expect page.children[0].text == "Depot floor {options["seed"]}"
