@@ -110,9 +110,24 @@ spec fn are_pockets_sealed(tiles: Grid<Tile>, placed: [Station], zoning: Zoning)
 // Returns the racks before any are cleared.
 fn Recipe.clustered(self) -> Grid<Tile> { racks.cluster(@seed, @width, @height, @density, @rows) }
 
+fn Recipe.bay_count(self) -> Size { layout.sites(@rows, @width, @height).size }
+
+// Returns how many bays the racks and stations would take at this density.
+spec fn Recipe.bays_needed(self, density: Int) -> Int {
+  (@width * @height * density + 50) / 100 + @picking + @charging
+}
+
 // Fails if racks and stations together outnumber the bays.
 fn Recipe.check_bays(self) {
-  (cells, bays) = (@width * @height, layout.sites(@rows, @width, @height).size)
+  claim fails == (@bays_needed(@density) > @bay_count())
+  claim (fails :for_stations(_)) == (@bays_needed(0) > @bay_count())
+  claim if fails :for_racks(highest) {
+    every density: Percent {
+      (@bays_needed(density) <= @bay_count()) == (density <= highest)
+    }
+  }
+
+  (cells, bays) = (@width * @height, @bay_count())
   room = Size.of(bays - @picking - @charging) else fail TooFewBays.for_stations(bays)
   if racks.count_for(cells, @density) > room {
     fail TooFewBays.for_racks(racks.highest_density(cells, room))
@@ -121,7 +136,12 @@ fn Recipe.check_bays(self) {
 
 // Fails if the racks and stations don't fit, which doesn't depend on the seed.
 pub fn generate(recipe: Recipe) -> Floor uses nothing {
-  claim fails == (recipe.picking + recipe.charging > racks.aisles(recipe.clustered()).size)
+  claim if recipe.rows is none {
+    fails == (recipe.picking + recipe.charging > racks.aisles(recipe.clustered()).size)
+  } else {
+    fails == (recipe.bays_needed(recipe.density) > recipe.bay_count())
+  }
+
   claim if succeeds { result.recipe == recipe }
   claim if succeeds { result.stations.size == recipe.picking + recipe.charging }
   claim if succeeds {

@@ -27,6 +27,13 @@ pub fn is_site(rows: Rows?, cell: Cell, height: Size) -> Bool {
 
 // Returns the cells where a rack or a station may stand, in reading order.
 pub fn sites(rows: Rows?, width: Size, height: Size) -> List<Cell> {
+  claim every cell: Cell {
+    result.has(cell) == (cell.x < width and cell.y < height and is_site(rows, cell, height))
+  }
+
+  claim result.all_distinct(cell => cell) and result.size <= width * height
+  claim if rows is none { result.size == width * height }
+
   var cells = Grid.filled(width, height, false).cells()
   cells.retain(cell => is_site(rows, cell, height))
   cells

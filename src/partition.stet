@@ -32,7 +32,12 @@ pub fn split(tiles: Grid<Tile>, capacity: Capacity, rows: Rows? = none) -> List<
   // taken becomes a rack too, so the aisles left are the free ones.
   var wide = copy tiles, narrow = Grid.filled(tiles.width, tiles.height, Tile.rack)
   aisles = racks.aisles(tiles)
-  for cell in aisles {
+  for at, cell in aisles {
+    invariant every other: Cell {
+      is_aisle(narrow, other) == (aisles[..at].has(other) and is_narrow(tiles, rows, other))
+        and is_aisle(wide, other) == (is_aisle(tiles, other) and not is_aisle(narrow, other))
+    }
+
     if not is_narrow(tiles, rows, cell) { continue }
     wide.set(cell, :rack)
     narrow.set(cell, :aisle)
@@ -44,6 +49,10 @@ pub fn split(tiles: Grid<Tile>, capacity: Capacity, rows: Rows? = none) -> List<
     invariant every cell: Cell {
       times_listed(areas, cell) + Int(is_aisle(wide, cell)) + Int(is_aisle(narrow, cell))
         == Int(is_aisle(tiles, cell))
+    }
+
+    invariant every cell: Cell {
+      not is_aisle(if is_narrow(tiles, rows, cell) { wide } else { narrow }, cell)
     }
 
     invariant every cell in aisles[..at] { not is_aisle(wide, cell) and not is_aisle(narrow, cell) }

@@ -2,7 +2,7 @@
 import random
 import ./grid { Cell, Grid }
 import ./layout { Rows }
-import ./racks { Tile, is_aisle }
+import ./racks { Tile, is_aisle, vacancies }
 
 pub table Kind | letter: Str {
   picking      | "P"
@@ -22,13 +22,6 @@ TooFewAisles is Shown {
   }
 }
 
-// Returns the aisle cells that may get a station, in reading order. With rows, they're all bays.
-pub fn vacancies(tiles: Grid<Tile>, rows: Rows?) -> List<Cell> {
-  var cells = racks.aisles(tiles)
-  cells.retain(cell => layout.is_site(rows, cell, tiles.height))
-  cells
-}
-
 // Returns the picking stations and then the charging stations. Chargers go along the outer wall and
 // picking stations go beside a rack, until there's no such cell left.
 pub fn place(
@@ -42,7 +35,9 @@ pub fn place(
   claim if succeeds { result.size == picking + charging }
   claim if succeeds { result.count(station => station.kind == :picking) == picking }
   claim if succeeds {
-    every station in result { is_aisle(tiles, station.cell) }
+    every station in result {
+      is_aisle(tiles, station.cell) and layout.is_site(rows, station.cell, tiles.height)
+    }
   }
 
   claim if succeeds { result.all_distinct(station => station.cell) }
