@@ -65,6 +65,7 @@ pub type Floor {
   claim are_zones_usable(@zoning, @recipe.capacity)
   claim are_stations_zoned(@stations, @zoning)
   claim are_pockets_sealed(@tiles, @stations, @zoning)
+  claim are_narrows_marked(@tiles, @recipe.rows, @zoning)
   // These read the rows that the text prints, so that they don't rest on `is_aisle` or `Grid.at`.
   claim every station in @stations { @tiles.rows[station.cell.y][station.cell.x] != :rack }
   claim every y, row in @tiles.rows {
@@ -105,6 +106,26 @@ spec fn are_pockets_sealed(tiles: Grid<Tile>, placed: [Station], zoning: Zoning)
       every cell in zoning.cells_of(id) { can_reach(tiles, station.cell, cell) != is_sealed }
     }
   }
+}
+
+// True if every cell is narrow just if its zone is marked so. Without rows, no zone is marked.
+spec fn are_narrows_marked(tiles: Grid<Tile>, rows: Rows?, zoning: Zoning) -> Bool {
+  every id in zoning.zones.ids() {
+    every cell in zoning.cells_of(id) {
+      zoning.zones.at(id).is_narrow == (rows is not none and is_single_file(tiles, cell))
+    }
+  }
+}
+
+// True if the cell has a rack or the outer wall both left and right, or both above and below.
+spec fn is_single_file(tiles: Grid<Tile>, cell: Cell) -> Bool {
+  if not tiles.has(cell) { return false }
+  (x, y) = (cell.x, cell.y)
+  left = x == 0 or tiles.rows[y][x - 1] == :rack
+  right = x == tiles.width - 1 or tiles.rows[y][x + 1] == :rack
+  above = y == 0 or tiles.rows[y - 1][x] == :rack
+  below = y == tiles.height - 1 or tiles.rows[y + 1][x] == :rack
+  left and right or above and below
 }
 
 // Returns the racks before any are cleared.
@@ -189,6 +210,7 @@ fn zone(
   proved require access.is_network_of(tiles, placed.map(station => station.cell), served.cells)
   claim are_aisles_zoned(tiles, result) and are_zones_usable(result, capacity)
   claim are_stations_zoned(placed, result) and are_pockets_sealed(tiles, placed, result)
+  claim are_narrows_marked(tiles, rows, result)
 
   var zoning = Zoning.new(tiles.width, tiles.height)
   areas = partition.split(tiles, capacity, rows)
@@ -200,6 +222,7 @@ fn zone(
 
     invariant are_linked(zoning, areas, capacity)
     invariant are_marked(zoning, areas, placed, served.cells)
+    invariant follow_first_cells(tiles, rows, zoning, areas)
 
     proof partition.area_is_new(areas, at)
     zoning.add_zone(
@@ -218,12 +241,14 @@ fn zone(
 
     invariant are_linked(zoning, areas, capacity)
     invariant are_marked(zoning, areas, placed, served.cells)
+    invariant follow_first_cells(tiles, rows, zoning, areas)
 
     zoning.add_station(station)
   }
 
   proof linked_zones_are_usable(zoning, areas, capacity)
   proof marked_zones_are_pockets(tiles, zoning, areas, capacity, placed, served.cells)
+  proof no_zone_is_mixed(tiles, rows, zoning, areas, capacity)
   proof listed_once(tiles, zoning)
   zoning
 }

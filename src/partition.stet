@@ -27,6 +27,11 @@ fn is_blocked(tiles: Grid<Tile>, x: Int, y: Int) -> Bool {
 pub fn split(tiles: Grid<Tile>, capacity: Capacity, rows: Rows? = none) -> List<List<Cell>> {
   claim every cell: Cell { times_listed(result, cell) == Int(is_aisle(tiles, cell)) }
   claim every area in result { 1 <= area.size <= capacity and is_connected(area) }
+  claim every area in result {
+    every cell in area {
+      is_narrow(tiles, rows, cell) == is_narrow(tiles, rows, area[0])
+    }
+  }
 
   // Each of these grids has one kind of aisle, and racks everywhere else. A cell that an area has
   // taken becomes a rack too, so the aisles left are the free ones.

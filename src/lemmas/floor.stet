@@ -65,3 +65,37 @@ proof fn marked_zones_are_pockets(
     routes.connected_aisles_are_on_one_side(tiles, served, areas[zoning.zones.at(id).number - 1])
   }
 }
+
+// True if each zone's narrow mark is right for the first cell of its area.
+spec fn follow_first_cells(
+  tiles: Grid<Tile>,
+  rows: Rows?,
+  zoning: Zoning,
+  areas: [List<Cell>],
+) -> Bool {
+  every id: Id<Zone> {
+    if zoning.zones.get(id) is some(zone) {
+      areas.get(zone.number - 1) is some(area)
+        and area.size > 0
+        and zone.is_narrow == partition.is_narrow(tiles, rows, area[0])
+    }
+  }
+}
+
+proof fn no_zone_is_mixed(
+  tiles: Grid<Tile>,
+  rows: Rows?,
+  zoning: Zoning,
+  areas: [List<Cell>],
+  capacity: Capacity,
+) {
+  require are_linked(zoning, areas, capacity), follow_first_cells(tiles, rows, zoning, areas)
+  require every area in areas {
+    every cell in area {
+      partition.is_narrow(tiles, rows, cell) == partition.is_narrow(tiles, rows, area[0])
+    }
+  }
+
+  require every cell: Cell { (zoning.owner_of(cell) is not none) == is_aisle(tiles, cell) }
+  claim are_narrows_marked(tiles, rows, zoning)
+}
