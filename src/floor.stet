@@ -4,6 +4,7 @@ part lemmas/floor
 import idmap { Id }
 import ./access
 import ./grid { Cell, Grid }
+import ./lanes
 import ./layout { Rows }
 import ./network { Network }
 import ./partition { Capacity, times_listed }
@@ -66,6 +67,16 @@ pub type Floor {
   claim are_stations_zoned(@stations, @zoning)
   claim are_pockets_sealed(@tiles, @stations, @zoning)
   claim are_narrows_marked(@tiles, @recipe.rows, @zoning)
+  // With rows, no rack or station is on a lane, and nothing is cleared or sealed.
+  claim if @recipe.rows is some(rows) {
+    lanes.are_clear(@tiles, rows, @stations.map(station => station.cell))
+      and @cleared.is_empty()
+      and every id in @zoning.zones.ids() { not @zoning.zones.at(id).is_sealed }
+  }
+  // With rows, robots that are parked on all the stations keep no other from any rack or station.
+  claim if @recipe.rows is not none {
+    lanes.is_all_served(@tiles, @stations.map(station => station.cell))
+  }
   // These read the rows that the text prints, so that they don't rest on `is_aisle` or `Grid.at`.
   claim every station in @stations { @tiles.rows[station.cell.y][station.cell.x] != :rack }
   claim every y, row in @tiles.rows {
@@ -192,8 +203,11 @@ pub fn generate(recipe: Recipe) -> Floor uses nothing {
   if recipe.rows is not none { recipe.check_bays() }
   var tiles = recipe.clustered()
   placed = stations.place(recipe.seed, tiles, recipe.picking, recipe.charging, recipe.rows)
+  spec before = tiles
   opened = access.connect(edit tiles, placed.map(station => station.cell))
   zoning = zone(tiles, recipe.capacity, recipe.rows, placed, opened.network)
+  proof rows_need_no_passage(recipe.rows, before, placed)
+  proof rows_stay_open(recipe.rows, before, tiles, placed, zoning, recipe.capacity)
   Floor { recipe, tiles, stations: placed, cleared: opened.cleared, zoning }
 }
 
