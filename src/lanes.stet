@@ -13,6 +13,7 @@ pub spec fn is_lane(rows: Rows, height: Int, cell: Cell) -> Bool {
   is_lane_line(rows, height, cell.y) or cell.x % (rows.lane_width + rows.length) < rows.lane_width
 }
 
+// No bay is taken for a lane, so a floor is never refused for want of bays that it has.
 pub proof fn sites_are_the_bays(rows: Rows, height: Size) {
   claim every cell: Cell {
     layout.is_site(rows, cell, height) == not is_lane(rows, height, cell)

@@ -116,10 +116,7 @@ proof fn rows_need_no_passage(rows: Rows?, tiles: Grid<Tile>, placed: [Station])
     every station in placed { can_reach(tiles, placed[0].cell, station.cell) }
   }
 
-  if rows is some(given) {
-    lanes.sites_are_the_bays(given, tiles.height)
-    lanes.clear_lanes_join_all(tiles, given, [])
-  }
+  if rows is some(given) { lanes.clear_lanes_join_all(tiles, given, []) }
 }
 
 proof fn rows_stay_open(
@@ -148,13 +145,7 @@ proof fn rows_stay_open(
 
   if rows is some(given) {
     parked = placed.map(station => station.cell)
-    lanes.sites_are_the_bays(given, tiles.height)
     lanes.clear_lanes_serve_all(tiles, given, parked)
     lanes.clear_lanes_join_all(tiles, given, parked)
-    prove every id in zoning.zones.ids() { not zoning.zones.at(id).is_sealed } by {
-      if not placed.is_empty() {
-        prove can_reach(tiles, placed[0].cell, zoning.cells_of(id)[0])
-      }
-    }
   }
 }
