@@ -7,6 +7,10 @@ set -eu
 cmp first second
 test "$(grep -c '^row [#.+PC]\{48\}$' first)" = 32
 
+# Without rows, these floors and pictures are byte for byte what they were before rows were added.
+"$PROGRAM" --density 70 --count 5 --out plain > report
+test "$(cat plain/floor-[1-5].* | cksum)" = '3519077244 181116'
+
 # A picture that's replaced keeps its permissions.
 "$PROGRAM" --out floors > report
 chmod 600 floors/floor-1.svg
