@@ -174,6 +174,15 @@ pub fn generate(recipe: Recipe) -> Floor uses nothing {
     fails == (recipe.bays_needed(recipe.density) > recipe.bay_count())
   }
 
+  claim if fails TooFewBays.for_racks(highest) {
+    recipe.bays_needed(highest) <= recipe.bay_count() < recipe.bays_needed(highest + 1)
+  }
+
+  claim if recipe.rows is not none {
+    (fails TooFewBays.for_racks(_))
+      == (recipe.bays_needed(0) <= recipe.bay_count() < recipe.bays_needed(recipe.density))
+  }
+
   claim if succeeds { result.recipe == recipe }
   claim if succeeds { result.stations.size == recipe.picking + recipe.charging }
   claim if succeeds {
