@@ -45,18 +45,9 @@ Rules 1 to 8 hold with rows and without.
   leave one text, old or new, with no picture. A floor's line is printed only once both are saved.
 - Runs that share a folder take turns to save each floor, by locking the folder, so `depot` also waits
   for any other program's lock on it. On a disk with no locks, rule 8 needs one run at a time.
-
-## Other rules for rows
-- From the top, lines repeat: one of bays, `--lane-width` of lane, one of bays. A bottom line that
-  would begin a repeat is lane. From the left, columns repeat: `--lane-width` of lane, `--row-length`
-  of bays. A cell is lane if its line or its column is, and otherwise a bay.
-- `--row-length` and `--lane-width` may exceed the floor's size, up to 9,223,372,036,854,775,807.
-  `--lane-width` alone exits with 2, even if it's 1.
-- Density is a percent of the whole floor. Racks take the bays that the same seed and size would fill
-  first without rows. No rack is cleared, and no zone is sealed.
-- If racks and stations outnumber the bays, it exits with 1, with no floor printed or saved. The error
-  gives the highest density that fits, or says `too many stations` if not even 0 does.
-- An aisle cell is narrow if it has a rack or the outer wall both left and right, or both above and
-  below. A station doesn't make the cells beside it narrow, but its own cell may be narrow.
-- A floor with rows gives both options in its first line and its caption. Its narrow zones' lines end
-  with `narrow`, and the picture sets them apart. A floor without rows has none of these.
+- `--row-length` and `--lane-width` are from 1 to 9,223,372,036,854,775,807, whatever the floor's
+  size. `--lane-width` alone exits with 2, even if it's 1.
+- If racks and stations outnumber the bays, no floor is printed or saved, and no folder is made.
+- A station doesn't make the cells beside it narrow, but its own cell may be narrow.
+- Only a floor with rows has the two options in its first line and caption, or narrow zones in its
+  legend. That legend still shows sealed zones and cleared racks, though the floor has none.

@@ -2,7 +2,7 @@
 
 `depot` generates warehouse floors for testing robot traffic control. It clusters racks in smooth
 blobs, puts picking and charging stations in the aisles, clears any racks that cut a station off,
-and splits the aisles into reservation zones.
+and splits the aisles into reservation zones. It can also stand the racks in rows, with lanes between.
 
 ## Running it
 Build it with `stet release -o out/depot`. Then:
@@ -10,6 +10,7 @@ Build it with `stet release -o out/depot`. Then:
     out/depot --seed 7 --out floors        # saves floors/floor-7.txt and floors/floor-7.svg
     out/depot --count 100 --out floors     # saves the floors of seeds 1 to 100
     out/depot --width 120 --height 80      # prints the text, and saves nothing
+    out/depot --row-length 8 --out floors  # stands the racks in rows
 
 | Option | Default | Meaning |
 |-|-|-|
@@ -18,14 +19,17 @@ Build it with `stet release -o out/depot`. Then:
 | `--density` | 40 | The whole percent of cells that get a rack, before any are cleared |
 | `--capacity` | 12 | How many vehicles a zone may hold, at one to a cell |
 | `--picking`, `--charging` | 6, 3 | How many stations of each kind |
+| `--row-length` | | Stands the racks in rows this long. See [Rows](#rows) |
+| `--lane-width` | 1 | How wide the lanes between rows are. It needs `--row-length` |
 | `--count` | 1 | How many floors, with seeds that go up from `--seed` |
 | `--out` | | The folder to save in. It prints a line for each floor, with the racks that it cleared |
 
-It exits with 2 for a wrong option, and with 1 if the stations don't fit or a file can't be saved.
+It exits with 2 for a wrong option, and with 1 if the racks and stations don't fit or a save fails.
 If standard output can't be written, it exits with 1, or under `--out` saves the rest of the batch and
 exits with 101. A closed pipe, as after `| head`, ends it with 141, and may cut a batch short.
 
 Saving a floor of 1,000 by 1,000 takes about a second and 200 MB, or up to 1.3 GB with `--capacity 1`.
+Rows make more zones, so that's 270 MB with rows of 8, and 700 MB with rows of 1.
 A zone is one path in the SVG, so one of some 400,000 cells is more than libxml2 reads by default.
 
 ## The text
@@ -56,6 +60,29 @@ In a row, `#` is a rack, `.` an aisle, `+` a rack that was cleared, and `P` and 
 but `#` count as aisle cells. A cell is `x,y`, from `0,0` at the top left, and robots don't move
 diagonally. A zone's line ends with `sealed` if it's in a pocket that no station can reach.
 
+## Rows
+With `--row-length N` and `--lane-width W`, the lines repeat from the top: one of bays, W of lane, one
+of bays. A bottom line that would begin a repeat is lane. The columns repeat from the left: W of lane,
+N of bays. A cell is lane if its line or its column is. Racks and stations stand only in bays, and the
+racks still gather in blobs. Density is still a percent of the whole floor, so if there are too few
+bays, the error gives the highest density that fits, or says `too many stations` if none does.
+
+`out/depot --seed 2 --width 9 --height 4 --density 25 --picking 1 --charging 1 --row-length 3` begins:
+
+    floor seed 2 width 9 height 4 density 25 capacity 12 picking 1 charging 1 row-length 3 lane-width 1
+    row .##C.###.
+    row .........
+    row .#P..###.
+    row .........
+    station P1 picking at 2,2
+    station C1 charging at 3,0
+    zone 1 capacity 12 cells 0,0 narrow
+    zone 2 capacity 12 cells 3,0 4,0 2,1 3,1 4,1 2,2 3,2 4,2 2,3 3,3 4,3 stations P1 C1
+
+An aisle cell is narrow if it has a rack or the outer wall both left and right, or both above and
+below, so that robots can't pass there. Such cells get zones of their own, whose lines end with
+`narrow`. The picture stripes those zones, and draws their stations smaller so that the stripes show.
+
 ## What's proved
 For every choice of options, these hold of the floor that's handed over to be listed and drawn:
 - Every aisle cell is in exactly one zone, once, and no rack is in any.
@@ -65,12 +92,21 @@ For every choice of options, these hold of the floor that's handed over to be li
   others. With no stations, no zone is sealed.
 - Every station can reach every other through aisles.
 - A floor has the size and the stations that were asked for, with none on a rack and no two on one
-  cell. It's refused only if there are more stations than aisle cells.
+  cell. Without rows, it's refused only if there are more stations than aisle cells.
 - The cleared racks are exactly the cells that differ from the clustered floor, and none is cleared
   if the stations could already reach each other.
 - Each station in turn is joined to the first by clearing the fewest racks that could do it, given
   the earlier passages. No other rack is cleared, and every station can reach every cleared cell.
   That may not be the fewest for the whole floor: a later passage can make an earlier rack needless.
+- Without rows, no zone is marked narrow.
+
+With rows, all of the above holds, and so do these:
+- No rack or station is on a lane, no rack is cleared and no zone is sealed.
+- Even with a robot parked on every station, a robot can drive from any other aisle cell to a cell
+  beside any rack or station.
+- A zone that's marked narrow has only narrow cells, and any other zone has none.
+- A floor is refused just if its racks and stations outnumber the bays. The refusal carries the
+  highest density that fits, if any does. Its wording is only tested.
 
 Of saving, it's proved that files are only written by `io.save_with`, which replaces a file whole,
 and that the only file that's removed is a picture that's being replaced. A floor's line is printed
@@ -79,23 +115,25 @@ compiler also checks that generating, listing and drawing can't use the clock, t
 randomness or any other input.
 
 The proofs stop at the floor in memory, so they don't cover the bytes of the text or the SVG. They
-take the clustered racks as given, and rely on the claims of Stet's libraries. They're about runs
-that finish, and don't rule out a crash or running out of memory.
+don't say which cells the noise picks for racks, and they rely on the claims of Stet's libraries.
+They're about runs that finish, and don't rule out a crash or running out of memory.
 
 ## What's only tested
 - Writing the text. A separate reader checks the text of generated floors for the rules above and
   for the order of its lines and cells. The fewest racks aren't checked there, but against a plain
   search, with up to 14 stations.
-- The SVG. It's parsed as XML, and its zones, borders, numbers, sealed color, stations, cleared racks
-  and size are compared with the text. No test renders it, so how its styles look is unchecked, and
-  that its caption fits is judged from the widths of one font's letters.
+- The SVG. It's parsed as XML, and its zones, borders, numbers, sealed color, stripes, stations,
+  cleared racks, caption and size are compared with the text. No test renders it, so how its styles
+  look is unchecked, and that its caption fits is judged from the widths of one font's letters.
 - What's on the disk after saving, and the exit code. A batch is run on a simulated machine with a
   folder in each file's way, a disk that fills up, disk errors, kills and power cuts, and beside
   other runs. That includes the check that a picture shows the floor in the text beside it.
 - That the command line's options reach the floor, and that wrong ones are refused.
 - That the density is met to the nearest cell, racks form blobs and a seed repeats its floor.
+- That with rows, racks take the bays that would be filled first without them.
+- That floors without rows are saved as they were before rows were added, by a checksum of five.
 - That chargers go on the wall and picking stations beside a rack, and how they're named.
-- That zones are compact, and no two that touch would have fit in one.
+- That zones are compact, and no two that touch would have fit in one, unless just one is narrow.
 
 ## What's checked at run time
 The options' ranges are checked as they're read. An index or a sum that the compiler couldn't prove
