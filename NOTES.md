@@ -1,7 +1,11 @@
 # Notes
 
 ## Open questions
-None.
+- With `--station-zones`, what should happen to a zone that falls apart when its stations are taken
+  out? The ticket says that it "keeps its other cells", but a robot then couldn't cross it, which
+  breaks rule 2 and SPEC.md. For now the rule wins: each connected piece becomes a zone. That happens
+  on about 4 in 5 default floors, and in none of the ticket's cases. For a small example, try
+  `--seed 6 --width 5 --height 1 --density 0 --picking 1 --charging 0 --station-zones`.
 
 ## Rules that must always hold
 1. Every aisle cell is in exactly one zone, and no rack is in any.
@@ -17,8 +21,11 @@ None.
 10. On a floor with rows, no rack or station is on a lane.
 11. On a floor with rows, a zone is marked narrow exactly when its cells are narrow, and no zone is
     mixed.
+12. With `--station-zones`, the zone that has a station has no other cell.
+13. `--station-zones` changes no rack, station or cleared rack, and a zone that had no station keeps
+    exactly its cells and its marks.
 
-Rules 1 to 8 hold with rows and without.
+Rules 1 to 8, 12 and 13 hold with rows and without. Rules 1 to 11 hold with `--station-zones` too.
 
 ## Other rules
 - A vehicle takes one cell, so a zone of capacity 12 has at most 12 cells, and may have exactly 12.
@@ -33,7 +40,12 @@ Rules 1 to 8 hold with rows and without.
   join its station to the earlier ones, which may not be the fewest for the whole floor.
 - A zone grows until it's full or has no free aisle beside it, so a few zones have only a cell or two.
   With rows, only cells of its own kind, narrow or not, count as free. So two zones that touch and
-  are of one kind would never have fit in one.
+  are of one kind would never have fit in one, except with `--station-zones`.
+- `--station-zones` takes each station's cell out of its finished zone. What's left stays one zone if
+  it's connected, becomes a zone for each piece if it isn't, and goes if it's empty. Nothing is regrown
+  or merged. Each new zone has the capacity and the marks of the one that it came from.
+- Only with `--station-zones` does the first line end with `station-zones yes`, and the caption with
+  `station zones`. They do even if the floor has no stations.
 - Zones are numbered in the reading order of their first cells. Their cells and the cleared racks are
   listed in reading order.
 - A floor with no stations has nothing cleared, and no zone marked as sealed.
