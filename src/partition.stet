@@ -89,6 +89,41 @@ pub proof fn area_is_new(areas: [List<Cell>], at: Int) {
   }
 }
 
+// Gives each stop an area to itself. The areas stay in the reading order of their first cells.
+pub fn isolate(tiles: Grid<Tile>, areas: [List<Cell>], stops: Set<Cell>) -> List<List<Cell>> {
+  var free = Grid.filled(tiles.width, tiles.height, Tile.rack), pieces = List<List<Cell>>()
+  for area in areas {
+    if area.any(cell => stops.has(cell)) {
+      pieces += carve(edit free, area, stops)
+    } else {
+      pieces.push(area)
+    }
+  }
+
+  pieces.sort_by(piece => piece[0].reading_order())
+  pieces
+}
+
+// Returns a piece for each stop in the area, and one for each connected part of the rest, since a
+// stop may have been the only way between two parts. `free` has no aisles before or after, and is
+// passed in so that it's only allocated once.
+fn carve(edit free: Grid<Tile>, area: [Cell], stops: Set<Cell>) -> List<List<Cell>> {
+  for cell in area {
+    if not stops.has(cell) { free.set(cell, :aisle) }
+  }
+
+  var pieces = List<List<Cell>>()
+  for start in area.sorted_by(cell => cell.reading_order()) {
+    if stops.has(start) {
+      pieces.push([start])
+    } else if is_aisle(free, start) {
+      pieces.push(grow(edit free, start, capacity: area.size))
+    }
+  }
+
+  pieces
+}
+
 // Takes free cells around `start`, until the area is full or none is left beside it.
 fn grow(edit free: Grid<Tile>, start: Cell, capacity: Capacity) -> List<Cell> {
   proved require is_aisle(free, start)

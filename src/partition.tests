@@ -1,13 +1,17 @@
-import ./drawings { tiles_of }
+import ./drawings { cells_marked, tiles_of }
 
 // Returns the drawing with each area's letter on its cells.
-fn lettered(drawing: Str, capacity: Capacity, rows: Rows? = none) -> Text {
+fn with_letters(drawing: Str, areas: [List<Cell>]) -> Text {
   var lines = drawing.split('|').map(row => copy row.bytes)
-  for index, area in split(tiles_of(drawing), capacity, rows) {
+  for index, area in areas {
     for cell in area { lines[cell.y][cell.x] = 'a' + u8(index) }
   }
 
   lines.map(row => row.utf8_lossy()).join("|")
+}
+
+fn lettered(drawing: Str, capacity: Capacity, rows: Rows? = none) -> Text {
+  with_letters(drawing, split(tiles_of(drawing), capacity, rows))
 }
 
 test "an open floor is split into squares" {
@@ -39,3 +43,31 @@ test "few areas are slivers or long strips" {
   expect areas.count(area => area.size <= 2) * 10 < areas.size
   expect areas.count(area => width_of(area) >= 8) * 15 < areas.size
 }
+
+// Like `lettered`, but then gives each S an area to itself.
+fn isolated(drawing: Str, capacity: Capacity) -> Text {
+  (tiles, stops) = (tiles_of(drawing), Set.of(cells_marked(drawing, 'S')))
+  with_letters(drawing, isolate(tiles, split(tiles, capacity), stops))
+}
+
+test "an area keeps its other cells if there's a way round its stop" {
+  expect isolated("...|.S.|...", 9) == "aaa|aba|aaa"
+}
+
+test "an area that its stops cut apart becomes one for each piece" {
+  expect isolated("..S..", 5) == "aabcc"
+  expect isolated("#.#|.S.|#.#", 5) == "#a#|bcd|#e#"
+  expect isolated(".S.|S..", 6) == "abc|dcc"
+}
+
+test "an area that has only stops goes" { expect isolated("SS..", 2) == "abcc" }
+
+test "pieces aren't joined to the areas beside them, even if they'd fit" {
+  expect isolated("S....S", 3) == "abbccd"
+}
+
+test "areas are put back in the reading order of their first cells" {
+  expect isolated("SS..|....", 4) == "abcc|ddcc"
+}
+
+test "with no stops, the areas stay as they are" { expect isolated("....|....", 4) == "aabb|aabb" }
