@@ -28,6 +28,7 @@ pub data Recipe {
   picking: Size,
   charging: Size,
   rows: Rows? = none,
+  has_station_zones: Bool = false,
 }
 
 // Why a floor with rows can't be made.
@@ -214,15 +215,24 @@ pub fn generate(recipe: Recipe) -> Floor uses nothing {
   placed = stations.place(recipe.seed, tiles, recipe.picking, recipe.charging, recipe.rows)
   spec before = tiles
   opened = access.connect(edit tiles, placed.map(station => station.cell))
-  zoning = zone(tiles, recipe.capacity, recipe.rows, placed, opened.network)
+  areas = areas_for(recipe, tiles, placed)
+  zoning = zone(tiles, areas, recipe.capacity, recipe.rows, placed, opened.network)
   proof rows_need_no_passage(recipe.rows, before, placed)
   proof rows_stay_open(recipe.rows, before, tiles, placed, zoning, recipe.capacity)
   Floor { recipe, tiles, stations: placed, cleared: opened.cleared, zoning }
 }
 
+// Returns the cells of each zone, in order.
+fn areas_for(recipe: Recipe, tiles: Grid<Tile>, placed: [Station]) -> List<List<Cell>> {
+  areas = partition.split(tiles, recipe.capacity, recipe.rows)
+  if not recipe.has_station_zones { return areas }
+  partition.isolate(tiles, areas, Set.of(placed.map(station => station.cell)))
+}
+
 // `served` is the aisles that the stations can reach.
 fn zone(
   tiles: Grid<Tile>,
+  areas: [List<Cell>],
   capacity: Capacity,
   rows: Rows?,
   placed: [Station],
@@ -236,7 +246,6 @@ fn zone(
   claim are_narrows_marked(tiles, rows, result)
 
   var zoning = Zoning.new(tiles.width, tiles.height)
-  areas = partition.split(tiles, capacity, rows)
   for at, area in areas {
     invariant zoning.zones.size() == at
     invariant every cell: Cell {

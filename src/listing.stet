@@ -12,6 +12,7 @@ pub fn render(floor: Floor) -> Text uses nothing {
     text.add(" row-length {rows.length} lane-width {rows.lane_width}")
   }
 
+  if recipe.has_station_zones { text.add(" station-zones yes") }
   text.add("\n")
   for row in map_rows(floor) { text.add("row {row.utf8_lossy()}\n") }
 

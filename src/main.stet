@@ -29,6 +29,7 @@ data Options {
   charging: Size = 3,       // how many charging stations
   row_length: Span?,        // stand the racks in rows this long, with lanes between them
   lane_width: Span?,        // how wide the lanes between rows are (1 by default)
+  station_zones: Bool,      // give each station a zone to itself
   count: Count = 1,         // how many floors, with seeds that go up from --seed
   out: cli.File?,           // the folder to save floor-SEED.txt and floor-SEED.svg in
 }
@@ -49,6 +50,7 @@ fn Options.recipe(self, index: Int) -> Recipe {
     picking: @picking,
     charging: @charging,
     rows: @row_length.map(length => Rows { length, lane_width: @lane_width else 1 }),
+    has_station_zones: @station_zones,
   }
 }
 

@@ -214,6 +214,184 @@ test "prints stations in the last free bays" with scenarios {
   })
 }
 
+test "gives each station a zone to itself, and numbers the zones afresh" with scenarios {
+  arguments = "--seed 3 --width 16 --height 6 --density 55 --picking 1 --charging 1"
+  expected = """
+    floor seed 3 width 16 height 6 density 55 capacity 12 picking 1 charging 1 station-zones yes
+    row ##P...########.C
+    row ##....########..
+    row ##...########...
+    row ...#########....
+    row ...########.....
+    row ...++++++.......
+    station P1 picking at 2,0
+    station C1 charging at 15,0
+    cleared 3,5
+    cleared 4,5
+    cleared 5,5
+    cleared 6,5
+    cleared 7,5
+    cleared 8,5
+    zone 1 capacity 12 cells 2,0 stations P1
+    zone 2 capacity 12 cells 3,0 4,0 5,0 2,1 3,1 4,1 5,1 2,2 3,2 4,2 2,3
+    zone 3 capacity 12 cells 14,0 14,1 15,1 13,2 14,2 15,2 12,3 13,3 14,3 15,3 15,4
+    zone 4 capacity 12 cells 15,0 stations C1
+    zone 5 capacity 12 cells 0,3 1,3 0,4 1,4 2,4 0,5 1,5 2,5 3,5 4,5 5,5 6,5
+    zone 6 capacity 12 cells 11,4 12,4 13,4 14,4 7,5 8,5 9,5 10,5 11,5 12,5 13,5 14,5
+    zone 7 capacity 12 cells 15,5
+    """
+  with_tool(() => {
+    expect run_command("{arguments} --station-zones") == CommandResult { stdout: "{expected}\n" }
+  })
+}
+
+test "takes two stations out of one zone, and merges nothing" with scenarios {
+  arguments = "--seed 1 --width 6 --height 3 --density 20 --picking 1 --charging 2"
+  expected = """
+    floor seed 1 width 6 height 3 density 20 capacity 12 picking 1 charging 2 station-zones yes
+    row ....##
+    row ....##
+    row C.C.P.
+    station P1 picking at 4,2
+    station C1 charging at 0,2
+    station C2 charging at 2,2
+    zone 1 capacity 12 cells 0,0 1,0 2,0 3,0 0,1 1,1 2,1 3,1 1,2 3,2
+    zone 2 capacity 12 cells 0,2 stations C1
+    zone 3 capacity 12 cells 2,2 stations C2
+    zone 4 capacity 12 cells 4,2 stations P1
+    zone 5 capacity 12 cells 5,2
+    """
+  with_tool(() => {
+    expect run_command("{arguments} --station-zones") == CommandResult { stdout: "{expected}\n" }
+  })
+}
+
+test "station zones leave the sealed zones as they were" with scenarios {
+  arguments = "--seed 11 --width 14 --height 5 --density 65 --capacity 6 --picking 1 --charging 1"
+  expected = """
+    floor seed 11 width 14 height 5 density 65 capacity 6 picking 1 charging 1 station-zones yes
+    row ####P....+####
+    row ######.##+####
+    row #.#######+##..
+    row ...######+....
+    row ...######...C.
+    station P1 picking at 4,0
+    station C1 charging at 12,4
+    cleared 9,0
+    cleared 9,1
+    cleared 9,2
+    cleared 9,3
+    zone 1 capacity 6 cells 4,0 stations P1
+    zone 2 capacity 6 cells 5,0 6,0 7,0 8,0 6,1
+    zone 3 capacity 6 cells 9,0 9,1 9,2 9,3 10,3 9,4
+    zone 4 capacity 6 cells 1,2 0,3 1,3 2,3 0,4 1,4 sealed
+    zone 5 capacity 6 cells 12,2 13,2 11,3 12,3 13,3 13,4
+    zone 6 capacity 6 cells 2,4 sealed
+    zone 7 capacity 6 cells 10,4 11,4
+    zone 8 capacity 6 cells 12,4 stations C1
+    """
+  with_tool(() => {
+    expect run_command("{arguments} --station-zones") == CommandResult { stdout: "{expected}\n" }
+  })
+}
+
+test "a station's own zone is narrow if its cell is" with scenarios {
+  arguments = "--seed 2 --width 7 --height 3 --density 35 --picking 1 --charging 1 --row-length 5"
+  expected = """
+    floor seed 2 width 7 height 3 density 35 capacity 12 picking 1 charging 1 row-length 5 lane-width 1 station-zones yes
+    row .##P.#.
+    row .......
+    row .##C##.
+    station P1 picking at 3,0
+    station C1 charging at 3,2
+    zone 1 capacity 12 cells 0,0 narrow
+    zone 2 capacity 12 cells 3,0 stations P1
+    zone 3 capacity 12 cells 4,0 3,1 4,1
+    zone 4 capacity 12 cells 6,0 narrow
+    zone 5 capacity 12 cells 0,1
+    zone 6 capacity 12 cells 1,1 2,1 narrow
+    zone 7 capacity 12 cells 5,1 narrow
+    zone 8 capacity 12 cells 6,1
+    zone 9 capacity 12 cells 0,2 narrow
+    zone 10 capacity 12 cells 3,2 stations C1 narrow
+    zone 11 capacity 12 cells 6,2 narrow
+    """
+  with_tool(() => {
+    expect run_command("{arguments} --station-zones") == CommandResult { stdout: "{expected}\n" }
+  })
+}
+
+test "a zone that had only stations goes" with scenarios {
+  arguments = "--width 3 --height 1 --density 0 --picking 1 --charging 2"
+  expected = """
+    floor seed 1 width 3 height 1 density 0 capacity 12 picking 1 charging 2 station-zones yes
+    row CCP
+    station P1 picking at 2,0
+    station C1 charging at 0,0
+    station C2 charging at 1,0
+    zone 1 capacity 12 cells 0,0 stations C1
+    zone 2 capacity 12 cells 1,0 stations C2
+    zone 3 capacity 12 cells 2,0 stations P1
+    """
+  with_tool(() => {
+    expect run_command("{arguments} --station-zones") == CommandResult { stdout: "{expected}\n" }
+  })
+}
+
+test "the first line names station zones even with no stations" with scenarios {
+  arguments = "--width 3 --height 2 --density 0 --capacity 4 --picking 0 --charging 0"
+  expected = """
+    floor seed 1 width 3 height 2 density 0 capacity 4 picking 0 charging 0 station-zones yes
+    row ...
+    row ...
+    zone 1 capacity 4 cells 0,0 1,0 0,1 1,1
+    zone 2 capacity 4 cells 2,0 2,1
+    """
+  with_tool(() => {
+    expect run_command("{arguments} --station-zones") == CommandResult { stdout: "{expected}\n" }
+  })
+}
+
+test "a zone that a station cuts in two becomes two zones" with scenarios {
+  arguments = "--seed 6 --width 5 --height 1 --density 0 --picking 1 --charging 0"
+  expected = """
+    floor seed 6 width 5 height 1 density 0 capacity 12 picking 1 charging 0 station-zones yes
+    row ..P..
+    station P1 picking at 2,0
+    zone 1 capacity 12 cells 0,0 1,0
+    zone 2 capacity 12 cells 2,0 stations P1
+    zone 3 capacity 12 cells 3,0 4,0
+    """
+  with_tool(() => {
+    expect run_command("{arguments} --station-zones") == CommandResult { stdout: "{expected}\n" }
+  })
+}
+
+test "a saved floor's line counts its station zones" with scenarios {
+  arguments = "--station-zones --width 6 --height 3 --density 20 --picking 1 --charging 2"
+  expected = """
+    floor-1: 5 zones, 3 stations, 0 racks cleared
+    floor-2: 5 zones, 3 stations, 0 racks cleared
+    """
+  with_tool(() => {
+    expect run_command("{arguments} --count 2 --out floors")
+      == CommandResult { stdout: "{expected}\n" }
+    expect read_file("floors/floor-1.txt") == run_command(arguments).stdout
+  })
+}
+
+test "station zones don't change what's refused" with scenarios {
+  with_tool(() => {
+    (arguments, message) = each(
+      ("--width 2 --height 1 --density 0 --picking 2 --charging 1", "too many stations"),
+      ("--row-length 8 --lane-width 2", "too few bays"),
+    )
+    outcome = run_command("{arguments} --station-zones")
+    expect outcome.exit_code == 1 and outcome.stdout == "" and outcome.stderr.contains(message)
+    expect outcome == run_command(arguments)
+  })
+}
+
 test "each option reaches the floor, and has the default that README.md gives" with scenarios {
   with_tool(() => {
     given = "--seed 2 --width 9 --height 8 --density 7 --capacity 6 --picking 5 --charging 4"
@@ -327,6 +505,8 @@ test "refuses options that are out of range" with scenarios {
       ("--row-length 3 --lane-width 0", "--lane-width"),
       ("--lane-width 2", "needs --row-length"),
       ("--lane-width 1", "needs --row-length"),
+      ("--station-zones=yes", "--station-zones"),
+      ("--station-zones yes", "take any operands"),
       ("--width 65536 --height 65536", "4,294,967,295 cells"),
     )
     outcome = run_command(arguments)
