@@ -65,8 +65,9 @@ fn caption(floor: Floor) -> Text {
   recipe = floor.recipe
   zones = floor.zoning.zones.size().with_noun("zone", "zones")
   spans = recipe.rows.map(rows => " · row length {rows.length} · lane width {rows.lane_width}")
+  suffix = if recipe.has_station_zones { " · station zones" } else { "" }
   "Seed {recipe.seed} · {recipe.width} × {recipe.height} · {recipe.density}% racks"
-    + " · {zones} of capacity {recipe.capacity}{spans else ""}"
+    + " · {zones} of capacity {recipe.capacity}{spans else ""}{suffix}"
 }
 
 // Returns the caption and the legend.

@@ -63,6 +63,12 @@ test "sealed zones are gray, and other zones that touch differ in color" {
   }
 }
 
+fn check_with_station_zones(recipe: Recipe) {
+  made = generate(Recipe { ..recipe, has_station_zones: true })
+  expect caption(made).ends_with(" · station zones")
+  check_picture(render(made), listing.render(made))
+}
+
 type Small = Int where 1 <= it <= 16
 type Few = Int where 0 <= it <= 12
 
@@ -78,6 +84,7 @@ test "any picture is well formed, and shows the floor that its text lists" (
   recipe = Recipe { seed, width, height, density, capacity, picking, charging }
   made = generate(recipe) catch TooFewAisles { .. } { return }
   check_picture(render(made), listing.render(made))
+  check_with_station_zones(recipe)
 }
 
 type Short = Int where 1 <= it <= 3
@@ -100,6 +107,7 @@ test "any picture with rows shows the floor that its text lists, with narrow zon
   }
 
   check_picture(render(made), listing.render(made))
+  check_with_station_zones(made.recipe)
 }
 
 test "a station leaves the stripes of its narrow zone showing" {
@@ -131,6 +139,7 @@ test "the page has room for the longest caption of a floor with rows" {
   })
 
   check_picture(render(made), listing.render(made))
+  check_with_station_zones(made.recipe)
 }
 
 test "a narrow floor's page has room for a long caption" {

@@ -215,6 +215,7 @@ pub fn check_picture(svg: Str, text: Str) {
     caption += ["row length {options["row-length"]}", "lane width {options["lane-width"]}"]
   }
 
+  if options.has("station-zones") { caption.push("station zones") }
   expect header.with_class("caption")[0].text == caption.join(" · ")
 
   (width, height) =
