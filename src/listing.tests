@@ -4,7 +4,7 @@ import ./floor { Recipe, TooFewBays, generate }
 import ./layout { Rows }
 import ./racks { Percent }
 import ./stations { TooFewAisles }
-import ./text_reader { Listed, Spot, around, read_back }
+import ./text_reader { Listed, ListedZone, Spot, around, read_back }
 
 fn reached(start: Spot, open: Set<Spot>) -> Set<Spot> {
   var seen = Set.of([start]), waiting: List<Spot> = [start]
@@ -32,8 +32,9 @@ fn check_zones(listed: Listed, capacity: Int) {
   }
 
   expect Set.of(owners.keys()) == aisles
+  if listed.options.has("station-zones") { return }
 
-  // No two zones of a kind that touch would have fit in one.
+  // No two zones of a kind that touch would have fit in one. Station zones merge nothing.
   for cell, owner in owners {
     for other in around(cell).filter_map(next => owners.get(next)) {
       expect other == owner
@@ -142,6 +143,44 @@ fn check_placing(listed: Listed, recipe: Recipe, sites: Set<Spot>) {
   expect fronts.count(spot => listed.marks[spot] == 'P') == min(recipe.picking, fronts.size)
 }
 
+// Returns the zones that `--station-zones` should make of these.
+fn with_stations_taken_out(plain: Listed) -> List<ListedZone> {
+  var zones = List<ListedZone>()
+  for zone in plain.zones {
+    for name in zone.stations {
+      zones.push(ListedZone { ..zone, cells: [plain.stations[name]], stations: [name] })
+    }
+
+    var left = zone.cells.filter(cell => plain.marks[cell] is '.' | '+')
+    while left.first() is some(start) {
+      piece = reached(start, Set.of(left))
+      zones.push(ListedZone { ..zone, cells: left.filter(cell => piece.has(cell)), stations: [] })
+      left.retain(cell => not piece.has(cell))
+    }
+  }
+
+  zones.sorted_by(zone => (zone.cells[0].y, zone.cells[0].x))
+}
+
+// `plain` is the recipe's floor without station zones.
+fn check_station_zones(plain: Listed, recipe: Recipe) {
+  listed = read_back(render(generate(Recipe { ..recipe, has_station_zones: true })))
+  expect listed.options.keys() == plain.options.keys() + ["station-zones"]
+  expect listed.options.values() == plain.options.values() + ["yes"]
+  expect listed.zones == with_stations_taken_out(plain)
+
+  // These don't rest on the model.
+  expect listed.zones.all(zone => zone.stations.is_empty() or zone.cells.size == 1)
+  expect listed.marks == plain.marks
+    and listed.stations == plain.stations
+    and listed.cleared == plain.cleared
+  expect plain.zones.all(zone => not zone.stations.is_empty() or listed.zones.has(zone))
+  check_stations(listed, recipe)
+  check_zones(listed, recipe.capacity)
+  check_narrow(listed, has_rows: recipe.rows is not none)
+  check_order(listed, recipe)
+}
+
 fn check(recipe: Recipe) -> Listed {
   listed = read_back(render(generate(recipe)))
   var names: List<Text> = ["seed", "width", "height", "density", "capacity", "picking", "charging"]
@@ -169,6 +208,7 @@ fn check(recipe: Recipe) -> Listed {
   check_zones(listed, recipe.capacity)
   check_narrow(listed, has_rows: recipe.rows is not none)
   check_order(listed, recipe)
+  check_station_zones(listed, recipe)
   listed
 }
 
