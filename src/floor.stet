@@ -68,6 +68,7 @@ pub type Floor {
   claim are_stations_zoned(@stations, @zoning)
   claim are_pockets_sealed(@tiles, @stations, @zoning)
   claim are_narrows_marked(@tiles, @recipe.rows, @zoning)
+  claim if @recipe.has_station_zones { are_stations_alone(@zoning) }
   // With rows, no rack or station is on a lane, and nothing is cleared or sealed.
   claim if @recipe.rows is some(rows) {
     lanes.are_clear(@tiles, rows, @stations.map(station => station.cell))
@@ -106,6 +107,13 @@ spec fn are_stations_zoned(placed: [Station], zoning: Zoning) -> Bool {
       zoning.stations_of(id).has(station)
         == (placed.has(station) and zoning.cells_of(id).has(station.cell))
     }
+  }
+}
+
+// True if a zone that lists a station has no other cell.
+spec fn are_stations_alone(zoning: Zoning) -> Bool {
+  every id in zoning.zones.ids() {
+    every station in zoning.stations_of(id) { zoning.cells_of(id) == [station.cell] }
   }
 }
 
@@ -219,13 +227,28 @@ pub fn generate(recipe: Recipe) -> Floor uses nothing {
   zoning = zone(tiles, areas, recipe.capacity, recipe.rows, placed, opened.network)
   proof rows_need_no_passage(recipe.rows, before, placed)
   proof rows_stay_open(recipe.rows, before, tiles, placed, zoning, recipe.capacity)
+  proof if recipe.has_station_zones {
+    lone_areas_are_lone_zones(zoning, areas, recipe.capacity, placed)
+  }
+
   Floor { recipe, tiles, stations: placed, cleared: opened.cleared, zoning }
 }
 
 // Returns the cells of each zone, in order.
 fn areas_for(recipe: Recipe, tiles: Grid<Tile>, placed: [Station]) -> List<List<Cell>> {
+  claim are_fit_for_zones(tiles, result, recipe.capacity, recipe.rows)
+  claim if recipe.has_station_zones {
+    every area in result {
+      every station in placed { area.size == 1 or not area.has(station.cell) }
+    }
+  }
+
   areas = partition.split(tiles, recipe.capacity, recipe.rows)
   if not recipe.has_station_zones { return areas }
+  prove every at, area in areas { area.all_distinct(cell => cell) } by {
+    partition.area_is_new(areas, at)
+  }
+
   partition.isolate(tiles, areas, Set.of(placed.map(station => station.cell)))
 }
 
@@ -240,10 +263,12 @@ fn zone(
 ) -> Zoning {
   proved require every station in placed { is_aisle(tiles, station.cell) }
   proved require placed.all_distinct(station => station.cell)
+  proved require are_fit_for_zones(tiles, areas, capacity, rows)
   proved require access.is_network_of(tiles, placed.map(station => station.cell), served.cells)
   claim are_aisles_zoned(tiles, result) and are_zones_usable(result, capacity)
   claim are_stations_zoned(placed, result) and are_pockets_sealed(tiles, placed, result)
   claim are_narrows_marked(tiles, rows, result)
+  claim are_linked(result, areas, capacity) and result.zones.size() == areas.size
 
   var zoning = Zoning.new(tiles.width, tiles.height)
   for at, area in areas {

@@ -89,10 +89,47 @@ pub proof fn area_is_new(areas: [List<Cell>], at: Int) {
   }
 }
 
+// True if the piece is one of the area's stops, or a connected part of its other cells that has
+// every such cell beside it.
+pub spec fn is_piece_of(piece: [Cell], area: [Cell], stops: Set<Cell>) -> Bool {
+  1 <= piece.size <= area.size and is_connected(piece) and every cell in piece {
+    area.has(cell)
+      and if stops.has(cell) {
+        piece.size == 1
+      } else {
+        every next in area {
+          if touches(cell, next) and not stops.has(next) { piece.has(next) }
+        }
+      }
+  }
+}
+
 // Gives each stop an area to itself. The areas stay in the reading order of their first cells.
 pub fn isolate(tiles: Grid<Tile>, areas: [List<Cell>], stops: Set<Cell>) -> List<List<Cell>> {
+  proved require every area in areas {
+    area.size > 0 and area.all_distinct(cell => cell) and is_connected(area)
+  }
+
+  claim every cell: Cell { times_listed(result, cell) == times_listed(areas, cell) }
+  claim every piece in result {
+    any area in areas { is_piece_of(piece, area, stops) }
+  }
+
+  claim every area in areas { result.has(area) or area.any(cell => stops.has(cell)) }
+
   var free = Grid.filled(tiles.width, tiles.height, Tile.rack), pieces = List<List<Cell>>()
-  for area in areas {
+  for at, area in areas {
+    invariant every cell: Cell { not is_aisle(free, cell) }
+    invariant every cell: Cell {
+      times_listed(pieces, cell) == times_listed(areas[..at], cell)
+    }
+
+    invariant every piece in pieces {
+      any whole in areas { is_piece_of(piece, whole, stops) }
+    }
+
+    invariant every whole in areas[..at] { pieces.has(whole) or whole.any(cell => stops.has(cell)) }
+
     if area.any(cell => stops.has(cell)) {
       pieces += carve(edit free, area, stops)
     } else {
@@ -108,17 +145,56 @@ pub fn isolate(tiles: Grid<Tile>, areas: [List<Cell>], stops: Set<Cell>) -> List
 // stop may have been the only way between two parts. `free` has no aisles before or after, and is
 // passed in so that it's only allocated once.
 fn carve(edit free: Grid<Tile>, area: [Cell], stops: Set<Cell>) -> List<List<Cell>> {
-  for cell in area {
+  proved require area.all_distinct(cell => cell) and every cell: Cell { not is_aisle(free, cell) }
+  claim every cell: Cell { not is_aisle(free, cell) }
+  claim every cell: Cell { times_listed(result, cell) == area.count_of(cell) }
+  claim every piece in result { is_piece_of(piece, area, stops) }
+
+  for at, cell in area {
+    invariant every other: Cell {
+      is_aisle(free, other) == (area[..at].has(other) and not stops.has(other))
+    }
+
     if not stops.has(cell) { free.set(cell, :aisle) }
   }
 
   var pieces = List<List<Cell>>()
-  for start in area.sorted_by(cell => cell.reading_order()) {
-    if stops.has(start) {
-      pieces.push([start])
-    } else if is_aisle(free, start) {
-      pieces.push(grow(edit free, start, capacity: area.size))
+  starts = area.sorted_by(cell => cell.reading_order())
+  proof permutation_distinct(starts, area, cell => cell)
+  for at, start in starts {
+    invariant every cell: Cell {
+      times_listed(pieces, cell) + Int(is_aisle(free, cell))
+        == Int(if stops.has(cell) { starts[..at].has(cell) } else { area.has(cell) })
     }
+
+    invariant every cell: Cell {
+      if is_aisle(free, cell) {
+        area.has(cell) and not stops.has(cell) and not starts[..at].has(cell)
+      }
+    }
+
+    // A part is always taken whole.
+    invariant every cell: Cell {
+      every next in area {
+        if is_aisle(free, cell) and touches(cell, next) and not stops.has(next) {
+          is_aisle(free, next)
+        }
+      }
+    }
+
+    invariant every piece in pieces { is_piece_of(piece, area, stops) }
+
+    if not stops.has(start) and not is_aisle(free, start) { continue }
+    piece: List<Cell> = if stops.has(start) {
+      [start]
+    } else {
+      grow(edit free, start, Int.max_value())
+    }
+
+    proof routes.grown_area_is_connected(piece)
+    proof pigeonhole(piece, cell => cell, area)
+    prove is_piece_of(piece, area, stops)
+    pieces.push(piece)
   }
 
   pieces
@@ -130,6 +206,10 @@ fn grow(edit free: Grid<Tile>, start: Cell, capacity: Capacity) -> List<Cell> {
   claim 1 <= result.size <= capacity and result[0] == start and is_grown(result)
   claim every cell: Cell {
     result.count_of(cell) + Int(is_aisle(free, cell)) == Int(is_aisle(old free, cell))
+  }
+
+  claim result.size == capacity or every cell in result {
+    every next: Cell { not (touches(cell, next) and is_aisle(free, next)) }
   }
 
   var area = List<Cell>(), candidates = Heap<Candidate>()
@@ -145,6 +225,13 @@ fn grow(edit free: Grid<Tile>, start: Cell, capacity: Capacity) -> List<Cell> {
       any member in area { touches(member, candidate.cell) }
     }
 
+    // Every free cell that touches the area is a candidate.
+    invariant every member in area {
+      every next: Cell {
+        if touches(member, next) and is_aisle(free, next) { is_offered(candidates, next) }
+      }
+    }
+
     // A cell is offered again each time that a neighbor is taken, so it may have gone already.
     if not is_aisle(free, cell) { continue }
     area.push(cell)
@@ -155,12 +242,26 @@ fn grow(edit free: Grid<Tile>, start: Cell, capacity: Capacity) -> List<Cell> {
   area
 }
 
+spec fn is_offered(candidates: Heap<Candidate>, cell: Cell) -> Bool {
+  any candidate in candidates.items() { candidate.cell == cell }
+}
+
 fn offer_neighbors(edit candidates: Heap<Candidate>, free: Grid<Tile>, taken: Cell, start: Cell) {
   claim every candidate in candidates.items() {
     (old candidates).items().has(candidate) or touches(taken, candidate.cell)
   }
 
-  for cell in free.neighbors(taken) {
+  claim every candidate in (old candidates).items() { candidates.items().has(candidate) }
+  claim every next: Cell {
+    if touches(taken, next) and is_aisle(free, next) { is_offered(candidates, next) }
+  }
+
+  neighbors = free.neighbors(taken)
+  for at, cell in neighbors {
+    invariant every next in neighbors[..at] {
+      is_offered(candidates, next) or not is_aisle(free, next)
+    }
+
     if not is_aisle(free, cell) { continue }
     free_neighbors = free.neighbors(cell).count(next => is_aisle(free, next))
     distance = max((cell.x - start.x).abs(), (cell.y - start.y).abs())

@@ -1,6 +1,21 @@
 // Carries what's proved of the split's areas and of the lanes over to the floor that has them.
 part of floor
 
+// True if each aisle cell is in one area, and each area is small enough, connected and of one kind.
+spec fn are_fit_for_zones(
+  tiles: Grid<Tile>,
+  areas: [List<Cell>],
+  capacity: Capacity,
+  rows: Rows?,
+) -> Bool {
+  (every cell: Cell { times_listed(areas, cell) == Int(is_aisle(tiles, cell)) })
+    and every area in areas {
+      1 <= area.size <= capacity and is_connected(area) and every cell in area {
+        partition.is_narrow(tiles, rows, cell) == partition.is_narrow(tiles, rows, area[0])
+      }
+    }
+}
+
 // True if each zone has the cells of the area with its number.
 spec fn are_linked(zoning: Zoning, areas: [List<Cell>], capacity: Capacity) -> Bool {
   every id: Id<Zone> {
@@ -24,6 +39,26 @@ proof fn linked_zones_are_usable(zoning: Zoning, areas: [List<Cell>], capacity: 
     area = areas[zoning.zones.at(id).number - 1]
     routes.same_cells_are_connected(area, zoning.cells_of(id))
     pigeonhole(zoning.cells_of(id), cell => cell, area)
+  }
+}
+
+proof fn lone_areas_are_lone_zones(
+  zoning: Zoning,
+  areas: [List<Cell>],
+  capacity: Capacity,
+  placed: [Station],
+) {
+  require are_linked(zoning, areas, capacity), are_stations_zoned(placed, zoning)
+  require every area in areas {
+    every station in placed { area.size == 1 or not area.has(station.cell) }
+  }
+
+  claim are_stations_alone(zoning)
+
+  prove every id in zoning.zones.ids() {
+    every station in zoning.stations_of(id) { zoning.cells_of(id) == [station.cell] }
+  } by {
+    pigeonhole(zoning.cells_of(id), cell => cell, areas[zoning.zones.at(id).number - 1])
   }
 }
 
