@@ -1,9 +1,9 @@
 // Generates a whole floor from a recipe.
-part lemmas/floor
+part lemmas/floor, lemmas/station_zones
 
 import idmap { Id }
 import ./access
-import ./grid { Cell, Grid }
+import ./grid { Cell, Grid, touches }
 import ./lanes
 import ./layout { Rows }
 import ./network { Network }
@@ -218,6 +218,10 @@ pub fn generate(recipe: Recipe) -> Floor uses nothing {
     }
   }
 
+  claim if succeeds {
+    are_zones_of(result.zoning, areas_for(recipe, result.tiles, result.stations), recipe.capacity)
+  }
+
   if recipe.rows is not none { recipe.check_bays() }
   var tiles = recipe.clustered()
   placed = stations.place(recipe.seed, tiles, recipe.picking, recipe.charging, recipe.rows)
@@ -241,6 +245,16 @@ fn areas_for(recipe: Recipe, tiles: Grid<Tile>, placed: [Station]) -> List<List<
     every area in result {
       every station in placed { area.size == 1 or not area.has(station.cell) }
     }
+  }
+
+  claim if recipe.has_station_zones {
+    partition.are_pieces_of(
+      result,
+      partition.split(tiles, recipe.capacity, recipe.rows),
+      Set.of(placed.map(station => station.cell)),
+    )
+  } else {
+    identical(result, partition.split(tiles, recipe.capacity, recipe.rows))
   }
 
   areas = partition.split(tiles, recipe.capacity, recipe.rows)
@@ -268,7 +282,7 @@ fn zone(
   claim are_aisles_zoned(tiles, result) and are_zones_usable(result, capacity)
   claim are_stations_zoned(placed, result) and are_pockets_sealed(tiles, placed, result)
   claim are_narrows_marked(tiles, rows, result)
-  claim are_linked(result, areas, capacity) and result.zones.size() == areas.size
+  claim are_zones_of(result, areas, capacity)
 
   var zoning = Zoning.new(tiles.width, tiles.height)
   for at, area in areas {

@@ -104,6 +104,13 @@ pub spec fn is_piece_of(piece: [Cell], area: [Cell], stops: Set<Cell>) -> Bool {
   }
 }
 
+// True if each piece comes from one area, and an area with no stop is left whole.
+pub spec fn are_pieces_of(pieces: [List<Cell>], areas: [List<Cell>], stops: Set<Cell>) -> Bool {
+  (every piece in pieces {
+    any area in areas { is_piece_of(piece, area, stops) }
+  }) and every area in areas { pieces.has(area) or area.any(cell => stops.has(cell)) }
+}
+
 // Gives each stop an area to itself. The areas stay in the reading order of their first cells.
 pub fn isolate(tiles: Grid<Tile>, areas: [List<Cell>], stops: Set<Cell>) -> List<List<Cell>> {
   proved require every area in areas {
@@ -111,11 +118,7 @@ pub fn isolate(tiles: Grid<Tile>, areas: [List<Cell>], stops: Set<Cell>) -> List
   }
 
   claim every cell: Cell { times_listed(result, cell) == times_listed(areas, cell) }
-  claim every piece in result {
-    any area in areas { is_piece_of(piece, area, stops) }
-  }
-
-  claim every area in areas { result.has(area) or area.any(cell => stops.has(cell)) }
+  claim are_pieces_of(result, areas, stops)
 
   var free = Grid.filled(tiles.width, tiles.height, Tile.rack), pieces = List<List<Cell>>()
   for at, area in areas {

@@ -27,6 +27,11 @@ spec fn are_linked(zoning: Zoning, areas: [List<Cell>], capacity: Capacity) -> B
   }
 }
 
+// True if each area has a zone, too.
+spec fn are_zones_of(zoning: Zoning, areas: [List<Cell>], capacity: Capacity) -> Bool {
+  are_linked(zoning, areas, capacity) and zoning.zones.size() == areas.size
+}
+
 proof fn linked_zones_are_usable(zoning: Zoning, areas: [List<Cell>], capacity: Capacity) {
   require are_linked(zoning, areas, capacity)
   require every area in areas { 1 <= area.size <= capacity and is_connected(area) }
