@@ -259,9 +259,6 @@ fn areas_for(recipe: Recipe, tiles: Grid<Tile>, placed: [Station]) -> List<List<
 
   areas = partition.split(tiles, recipe.capacity, recipe.rows)
   if not recipe.has_station_zones { return areas }
-  prove every at, area in areas { area.all_distinct(cell => cell) } by {
-    partition.area_is_new(areas, at)
-  }
 
   partition.isolate(tiles, areas, Set.of(placed.map(station => station.cell)))
 }

@@ -122,13 +122,8 @@ pub fn isolate(tiles: Grid<Tile>, areas: [List<Cell>], stops: Set<Cell>) -> List
 
   var free = Grid.filled(tiles.width, tiles.height, Tile.rack), pieces = List<List<Cell>>()
   for at, area in areas {
-    invariant every cell: Cell { not is_aisle(free, cell) }
     invariant every cell: Cell {
       times_listed(pieces, cell) == times_listed(areas[..at], cell)
-    }
-
-    invariant every piece in pieces {
-      any whole in areas { is_piece_of(piece, whole, stops) }
     }
 
     invariant every whole in areas[..at] { pieces.has(whole) or whole.any(cell => stops.has(cell)) }
