@@ -21,6 +21,7 @@ Build it with `stet release -o out/depot`. Then:
 | `--picking`, `--charging` | 6, 3 | How many stations of each kind |
 | `--row-length` | | Stands the racks in rows this long. See [Rows](#rows) |
 | `--lane-width` | 1 | How wide the lanes between rows are. It needs `--row-length` |
+| `--station-zones` | | Gives each station a zone to itself. See [Station zones](#station-zones) |
 | `--count` | 1 | How many floors, with seeds that go up from `--seed` |
 | `--out` | | The folder to save in. It prints a line for each floor, with the racks that it cleared |
 
@@ -83,6 +84,23 @@ An aisle cell is narrow if it has a rack or the outer wall both left and right, 
 below, so that robots can't pass there. Such cells get zones of their own, whose lines end with
 `narrow`. The picture stripes those zones, and draws their stations smaller so that the stripes show.
 
+## Station zones
+With `--station-zones`, the floor and its zones are made as usual, with rows or without. Then each
+station's cell is taken out of its zone, and becomes a zone of one cell. The old zone keeps its other
+cells, and goes if it has none. If they're no longer connected, each piece becomes a zone, so one
+station can add several. Nothing is regrown or merged, and all the zones are numbered afresh.
+
+`out/depot --seed 6 --width 5 --height 1 --density 0 --picking 1 --charging 0 --station-zones` prints:
+
+    floor seed 6 width 5 height 1 density 0 capacity 12 picking 1 charging 0 station-zones yes
+    row ..P..
+    station P1 picking at 2,0
+    zone 1 capacity 12 cells 0,0 1,0
+    zone 2 capacity 12 cells 2,0 stations P1
+    zone 3 capacity 12 cells 3,0 4,0
+
+In the picture, a station's zone has a border, but shows the station's name and not its own number.
+
 ## What's proved
 For every choice of options, these hold of the floor that's handed over to be listed and drawn:
 - Every aisle cell is in exactly one zone, once, and no rack is in any.
@@ -107,6 +125,13 @@ With rows, all of the above holds, and so do these:
 - A zone that's marked narrow has only narrow cells, and any other zone has none.
 - A floor is refused just if its racks and stations outnumber the bays. The refusal carries the
   highest density that fits, if any does. Its wording is only tested.
+
+With `--station-zones`, all of the above holds, with rows and without, and so do these:
+- The zone that has a station has no other cell.
+- The racks, the stations and the cleared racks are the same as without the option, and a zone that
+  had no station has the same cells and marks.
+- Cells share a zone only if they did without the option. Two that touch and did share one still do,
+  unless one has a station. So a zone is split only where its stations cut it apart.
 
 Of saving, it's proved that files are only written by `io.save_with`, which replaces a file whole,
 and that the only file that's removed is a picture that's being replaced. A floor's line is printed
@@ -134,6 +159,8 @@ They're about runs that finish, and don't rule out a crash or running out of mem
 - That floors without rows are saved as they were before rows were added, by a checksum of five.
 - That chargers go on the wall and picking stations beside a rack, and how they're named.
 - That zones are compact, and no two that touch would have fit in one, unless just one is narrow.
+  That's without `--station-zones`.
+- That station zones are numbered in reading order. Their text is compared with a plain model's.
 
 ## What's checked at run time
 The options' ranges are checked as they're read. An index or a sum that the compiler couldn't prove
