@@ -108,11 +108,13 @@ For every choice of options, these hold of the floor that's handed over to be li
 - Each zone has just the stations that are on its cells, once each.
 - No station can reach any cell of a sealed zone, and every station can reach every cell of the
   others. With no stations, no zone is sealed.
-- Every station can reach every other through aisles.
+- Every station can reach every other through aisles. The route may cross another station's cell, so
+  without rows, a robot that's parked on one station can cut others off.
 - A floor has the size and the stations that were asked for, with none on a rack and no two on one
-  cell. Without rows, it's refused only if there are more stations than aisle cells.
-- The cleared racks are exactly the cells that differ from the clustered floor, and none is cleared
-  if the stations could already reach each other.
+  cell. Without rows, it's refused just if there are more stations than aisle cells, counted before
+  any rack is cleared.
+- The racks that are reported as cleared are exactly the ones that were removed. None is cleared if
+  the stations could already reach each other.
 - Each station in turn is joined to the first by clearing the fewest racks that could do it, given
   the earlier passages. No other rack is cleared, and every station can reach every cleared cell.
   That may not be the fewest for the whole floor: a later passage can make an earlier rack needless.
@@ -130,18 +132,22 @@ With `--station-zones`, all of the above holds, with rows and without, and so do
 - The zone that has a station has no other cell.
 - The racks, the stations and the cleared racks are the same as without the option, and a zone that
   had no station has the same cells and marks.
-- Cells share a zone only if they did without the option. Two that touch and did share one still do,
-  unless one has a station. So a zone is split only where its stations cut it apart.
+- No zones are merged, and a zone's other cells are split up only where its stations cut them apart.
 
-Of saving, it's proved that files are only written by `io.save_with`, which replaces a file whole,
-and that the only file that's removed is a picture that's being replaced. A floor's line is printed
-only after both of its saves, and a save that fails isn't followed by another or by exit code 0. The
-compiler also checks that generating, listing and drawing can't use the clock, the system's
+When floors are saved:
+- Each file is written whole or not at all.
+- Only a file that's about to be saved again is removed. That it's the picture is only tested. If the
+  save then fails, the floor is left with its text and no picture.
+- A floor's line is printed only after both of its files are saved.
+- After a save fails, no other begins, and the exit code isn't 0.
+
+The compiler also checks that generating, listing and drawing can't use the clock, the system's
 randomness or any other input.
 
-The proofs stop at the floor in memory, so they don't cover the bytes of the text or the SVG. They
-don't say which cells the noise picks for racks, and they rely on the claims of Stet's libraries.
-They're about runs that finish, and don't rule out a crash or running out of memory.
+The proofs of a floor begin once the options are read, and stop at the floor in memory. Reading the
+command line, writing the text and the SVG, and naming their files are only tested. The proofs don't
+say which cells the noise picks for racks, and they rely on the claims of Stet's libraries. They're
+about runs that finish, and don't rule out a crash or running out of memory.
 
 ## What's only tested
 - Writing the text. A separate reader checks the text of generated floors for the rules above and
