@@ -13,6 +13,15 @@ claim never uses files except [io.make_folders, io.lock, io.save_with, io.remove
 claim never uses io.save_with except [save_pair]
 claim never uses io.remove except [save_pair]
 
+// Nothing in the folder is reached by a path, which may lead to another folder each time it's used.
+claim never uses files except [
+  io.make_folders,
+  io.Folder.open_to_edit,
+  io.Folder.lock,
+  io.Folder.save_with,
+  io.Folder.remove,
+]
+
 // No save follows one that failed.
 claim before io.save_with(_, _, _) { io.save_with never failed and io.remove never failed }
 

@@ -4,6 +4,7 @@ import server/scenarios {
   CommandResult, check_concurrent, main_host, power_loss, read_file, remove_file, run_command,
   write_file,
 }
+import sim
 import system { FakeDisk }
 import tasks
 import ./picture_reader { check_picture }
@@ -636,6 +637,90 @@ test "whatever fails, a picture shows the floor in the text beside it" with scen
 
     power_loss()
     check_pairs("floors")
+  })
+}
+
+// Gives the name `floors` to a folder, by a link or by moving the folder there.
+fn give_name(folder: Path, is_link: Bool) {
+  main_host().run_function(() => if is_link {
+    file_details.make_symlink(folder, "floors")
+  } else {
+    io.rename(folder, "floors")
+  })
+}
+
+fn take_name_back(folder: Path, is_link: Bool) {
+  main_host()
+    .run_function(() => if is_link { io.remove("floors") } else { io.rename("floors", folder) })
+}
+
+// Returns every name in the folder, even the hidden ones.
+fn names_in(folder: Str) -> List<Text> {
+  main_host().run_function(() => io.list_names("./{folder}"))
+}
+
+// Counts the floors of the batch that a run has saved in the folder, or is writing there.
+fn floors_begun(folder: Str, wanted: Saved) -> Int {
+  [1, 2].count(seed => {
+    read_file("{folder}/floor-{seed}.txt") == wanted.files[2 * seed - 2]
+      or names_in(folder).any(name => name.starts_with(".floor-{seed}."))
+  })
+}
+
+// The batch makes fewer file operations than this.
+const max_operations = 70
+
+test "whenever the folder is replaced, a floor goes in the one that had the name as its save began"
+    with scenarios {
+  with_tool(() => {
+    (first, second) = (save_batch("--density 0", "first"), save_batch("--density 20", "second"))
+    wanted = save_batch("", "wanted")
+    (is_link, operation) = (each(false, true), each(1..=max_operations))
+    give_name("first", is_link)
+    (outcome, swap) = sim.pause_at_file_operation(
+      operation,
+      1m,
+      () => run_command("{batch} --out floors"),
+      _ => {
+        take_name_back("first", is_link)
+        give_name("second", is_link)
+        floors_begun("first", wanted)
+      },
+    )
+
+    expect operation < max_operations or swap is none
+    take_name_back(if swap is none { "first" } else { "second" }, is_link)
+    expect outcome == CommandResult { stdout: wanted.report.join("") }
+
+    // One more save may have begun, with nothing to show for it yet.
+    begun = swap else 2
+    stayed = wanted.files.count(file => files_in("first").has(file))
+    expect stayed == 2 * begun or stayed == 2 * (begun + 1)
+    expect files_in("first") == wanted.files[..stayed] + first.files[stayed..]
+    expect files_in("second") == second.files[..stayed] + wanted.files[stayed..]
+  })
+}
+
+test "if the folder is moved away during a save, that floor is saved there, and the next isn't"
+    with scenarios {
+  with_tool(() => {
+    (earlier, wanted) = (save_batch("--density 0", "kept"), save_batch("", "wanted"))
+    give_name("kept", is_link: false)
+    (outcome, was_saving_first) = sim.pause_at_file_operation(
+      each(1..=max_operations),
+      1m,
+      () => run_command("{batch} --out floors"),
+      _ => {
+        take_name_back("kept", is_link: false)
+        names_in("kept").any(name => name.starts_with(".floor-1."))
+      },
+    )
+
+    if was_saving_first != true { return }
+    expect outcome.exit_code == 1 and outcome.stderr.contains("floors")
+    expect outcome.stdout == wanted.report[0]
+    expect files_in("kept") == wanted.files[..2] + earlier.files[2..]
+    expect not main_host().edit_disk(disk => disk.is_folder("floors"))
   })
 }
 
