@@ -15,7 +15,8 @@
 5. I get the stations that I asked for, none on a rack and no two on one cell.
 6. Racks are cleared only when a station is cut off, and I'm told exactly which ones.
 7. The same options always give me the same floor.
-8. A saved picture shows the floor in the text beside it.
+8. A saved picture shows the floor in the text beside it, even if the folder is moved or replaced
+   during a save.
 9. On a floor with rows, even with a robot parked on every station, a robot can drive from any other
    aisle cell to a cell beside any rack or station.
 10. On a floor with rows, no rack or station is on a lane.
@@ -55,6 +56,9 @@ Rules 1 to 8, 12 and 13 hold with rows and without. Rules 1 to 11 hold with `--s
   Each file is saved whole. If either is read-only, a link or a folder, neither is touched.
 - A failure to save ends the batch, and leaves the other floors' files as they are. It or a kill can
   leave one text, old or new, with no picture. A floor's line is printed only once both are saved.
+- A floor's save begins once the floor is made, before any wait for the lock. Both files go in the
+  folder that has the name then, wherever it's moved. The next floor looks the name up again, and
+  exits with 1 if nothing has it.
 - Runs that share a folder take turns to save each floor, by locking the folder, so `depot` also waits
   for any other program's lock on it. On a disk with no locks, rule 8 needs one run at a time.
 - `--row-length` and `--lane-width` are from 1 to 9,223,372,036,854,775,807, whatever the floor's

@@ -8,12 +8,8 @@ import ./partition { Capacity }
 import ./picture
 import ./racks { Percent }
 
-// A file is only ever written whole, and only `save_pair` writes or removes one.
-claim never uses files except [io.make_folders, io.lock, io.save_with, io.remove]
-claim never uses io.save_with except [save_pair]
-claim never uses io.remove except [save_pair]
-
-// Nothing in the folder is reached by a path, which may lead to another folder each time it's used.
+// A file is only ever written whole. Nothing in the folder is reached by a path, which may lead to
+// another folder each time that it's used.
 claim never uses files except [
   io.make_folders,
   io.Folder.open_to_edit,
@@ -22,8 +18,14 @@ claim never uses files except [
   io.Folder.remove,
 ]
 
+// Only `save_pair` writes or removes a file.
+claim never uses io.Folder.save_with except [save_pair]
+claim never uses io.Folder.remove except [save_pair]
+
 // No save follows one that failed.
-claim before io.save_with(_, _, _) { io.save_with never failed and io.remove never failed }
+claim before io.Folder.save_with(_) {
+  io.Folder.save_with never failed and io.Folder.remove never failed
+}
 
 type Count = Int where it >= 1
 
@@ -76,14 +78,17 @@ fn run(options: Options) {
   }
 }
 
-fn save(made: Floor, folder: Path) {
+fn save(made: Floor, out: Path) {
   claim before Console.print(_) { save_pair returned _ }
+  claim io.Folder.open_to_edit.calls.size <= 1
 
   name = "floor-{made.recipe.seed}"
   (text, svg) = (listing.render(made), picture.render(made))
 
+  // The save begins here, and stays in this folder even if another takes its name.
+  folder = io.Folder.open_to_edit(out)
   lock = wait_for_turn(folder)
-  save_pair("{folder}/{name}.txt", text, "{folder}/{name}.svg", svg)
+  save_pair(folder, "{name}.txt", text, "{name}.svg", svg)
   _ = take lock
 
   Console.print("{name}: {listing.summary(made)}")
@@ -91,31 +96,34 @@ fn save(made: Floor, folder: Path) {
 
 // Keeps out other runs, which may be saving the same seed with other options. Returns none on a
 // disk that has no locks, where a run that's alone can still save.
-fn wait_for_turn(folder: Path) -> io.Lock? {
-  io.lock("{folder}/") catch io.Error { reason: :unsupported, .. } { return none }
+fn wait_for_turn(folder: io.Folder) -> io.Lock? {
+  folder.lock() catch io.Error { reason: :unsupported, .. } { return none }
 }
 
 // Removes the old picture, replaces the text and then adds the new picture, so that wherever this
 // stops, the two never show different floors.
-fn save_pair(text_file: Path, text: Str, svg_file: Path, svg: Str) {
-  claim before io.remove(removed, _) { removed == svg_file }
+fn save_pair(folder: io.Folder, text_file: Str, text: Str, svg_file: Str, svg: Str) {
+  claim before io.Folder.remove(_, removed) { removed == svg_file }
   claim if succeeds {
-    io.save_with(text_file) returned _ and io.save_with(svg_file) returned _
+    io.Folder.save_with(path: text_file) returned _
+      and io.Folder.save_with(path: svg_file) returned _
   }
 
   // Both saves begin before the removal. So if either file may not be replaced, neither is touched,
   // and the new picture has the old one's permissions. The inner save ends first.
-  io.save_with(svg_file, fill: add_svg => {
+  folder.save_with(svg_file, fill: add_svg => {
     add_svg(svg)
-    io.save_with(text_file, fill: add_text => {
+    folder.save_with(text_file, fill: add_text => {
       add_text(text)
-      io.remove(svg_file)
+      folder.remove(svg_file)
     })
   })
 }
 
 fn main() -> u8 {
-  claim if result == 0 { io.save_with never failed and io.remove never failed }
+  claim if result == 0 {
+    io.Folder.save_with never failed and io.Folder.remove never failed
+  }
 
   options = cli.read<Options>("depot") catch e { return cli.report(e) }
   run(options) catch e { return io.report(1, "depot: {e}") }

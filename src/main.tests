@@ -558,14 +558,15 @@ test "if a file is blocked, the floors before its own stay and no other is touch
 
 test "if either file is read-only, neither is touched"
     with Fs, Disk, FileInfo, FileControl = FakeDisk.new() {
-  save_pair("a.txt", "old text", "a.svg", "old picture")
+  folder = io.Folder.open_to_edit(".")
+  save_pair(folder, "a.txt", "old text", "a.svg", "old picture")
   if each(false, true) {
     file_details.chmod("a.txt", 0o444)
   } else {
     file_details.chmod("a.svg", 0o444)
   }
 
-  expect save_pair("a.txt", "new text", "a.svg", "new picture") fails io.Error {
+  expect save_pair(folder, "a.txt", "new text", "a.svg", "new picture") fails io.Error {
     reason: :denied,
     ..,
   }
