@@ -18,6 +18,14 @@ chmod 600 floors/floor-1.svg
 grep -q '50% racks' floors/floor-1.svg
 ls -l floors/floor-1.svg | grep -q '^-rw-------'
 
+# A picture that's over the limit on a file's size leaves the old floor, though the text fits.
+cp -R floors before
+status=0
+(ulimit -f 40; "$PROGRAM" --density 30 --out floors) > report 2> errors || status=$?
+test "$status" = 1
+grep -q 'floor-1.svg' errors
+diff -r before floors
+
 # Lost output is never taken for success.
 status=0
 "$PROGRAM" > /dev/full 2> errors || status=$?
