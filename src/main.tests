@@ -527,6 +527,11 @@ data Saved { files: List<Text?>, report: List<Text> }
 
 fn files_in(folder: Str) -> List<Text?> { batch_files.map(name => read_file("{folder}/{name}")) }
 
+// Returns every name in the folder, even the hidden ones.
+fn names_in(folder: Str) -> List<Text> {
+  main_host().run_function(() => io.list_names("./{folder}"))
+}
+
 fn save_batch(options: Str, folder: Str) -> Saved {
   outcome = run_command("{batch} {options} --out {folder}")
   files = files_in(folder)
@@ -582,20 +587,71 @@ test "a disk that fills up halfway through a file is left with no part of it" wi
     main_host().edit_disk(disk => { disk.free_bytes = sizes[..at].sum() + sizes[at] / 2 })
 
     expect_stop_at(at, run_command("{batch} --out floors"), wanted)
-    expect files_in("floors")[..at] == wanted.files[..at]
-    left = main_host().edit_disk(disk => disk.files.keys().filter(path => path.contains("floors/")))
-    expect Set.of(left) == Set.of(batch_files[..at].map(name => "floors/{name}"))
+    saved = at - at % 2
+    expect files_in("floors")[..saved] == wanted.files[..saved]
+    expect names_in("floors") == batch_files[..saved].sorted()
   })
 }
 
-test "a picture that doesn't fit on the disk isn't left as an earlier floor's" with scenarios {
+test "a picture that doesn't fit on the disk leaves the earlier floor" with scenarios {
   with_tool(() => {
-    (_, wanted) = (save_batch("--density 0", "floors"), save_batch("--capacity 1", "wanted"))
+    (earlier, wanted) = (save_batch("--density 0", "floors"), save_batch("--capacity 1", "wanted"))
     main_host().edit_disk(disk => { disk.free_bytes = 2 * (wanted.files[0] else "").size })
 
     expect_stop_at(1, run_command("{batch} --capacity 1 --out floors"), wanted)
-    expect files_in("floors")[..2] == [wanted.files[0], none]
+    expect files_in("floors") == earlier.files
   })
+}
+
+// Returns the name and contents of everything in the folder.
+fn contents_of(folder: Str) -> List<(Text, Text?)> {
+  names_in(folder).map(name => (name, read_file("{folder}/{name}")))
+}
+
+// Makes the folder `floors`, with nothing in it or with an earlier floor, and returns its contents.
+fn prepare_floors(has_floor: Bool) -> List<(Text, Text?)> {
+  main_host().run_function(() => io.make_folders("floors"))
+  if has_floor {
+    expect run_command("{small} --density 0 --out floors").exit_code == 0
+  }
+
+  contents_of("floors")
+}
+
+test "however little room there is, a floor is saved in full or the folder is as it was"
+    with scenarios {
+  with_tool(() => {
+    before = prepare_floors(has_floor: each(false, true))
+    expect run_command("{small} --out wanted").exit_code == 0
+    sizes = files_in("wanted").map(file => (file else "").size)
+    (text_size, svg_size) = (sizes[0], sizes[1])
+
+    // The limit is on the disk or on each file, and is at or just under each size that matters.
+    is_for_each_file = each(false, true)
+    needed = if is_for_each_file { max(text_size, svg_size) } else { text_size + svg_size }
+    room = each(1, text_size, svg_size / 2, svg_size, text_size + svg_size) - each(0, 1)
+    main_host().edit_disk(disk => if is_for_each_file {
+      disk.max_file_size = room
+    } else {
+      disk.free_bytes = room
+    })
+
+    outcome = run_command("{small} --out floors")
+    expect outcome.exit_code == Int(room < needed)
+    expect contents_of("floors") == if room < needed { before } else { contents_of("wanted") }
+  })
+}
+
+// Some disks only say that they're full when a file is synced. Two files take at least two syncs.
+test "if either new file can't be synced, the old ones stay"
+    with Fs, Disk, FileInfo, FileControl = FakeDisk.new() {
+  folder = io.Folder.open_to_edit(".")
+  save_pair(folder, "a.txt", "old text", "a.svg", "old picture")
+  Fs.syncs_before_failure = each(0, 1)
+
+  expect save_pair(folder, "a.txt", "new text", "a.svg", "new picture") fails io.Error { .. }
+  expect folder.list_names() == ["a.svg", "a.txt"]
+  expect io.read_text("a.txt") == "old text" and io.read_text("a.svg") == "old picture"
 }
 
 test "whatever fails, each file is whole, and they're replaced in order" with scenarios {
@@ -618,7 +674,8 @@ test "whatever fails, each file is whole, and they're replaced in order" with sc
     expect outcome.stdout == wanted.report[..reported].join("") and 2 * reported <= replaced
     expect outcome.exit_code != 0 or reported == 2
 
-    expect save_batch("", "floors") == wanted
+    // Saving again clears away any hidden files.
+    expect save_batch("", "floors") == wanted and names_in("floors") == batch_files.sorted()
   })
 }
 
@@ -653,11 +710,6 @@ fn give_name(folder: Path, is_link: Bool) {
 fn take_name_back(folder: Path, is_link: Bool) {
   main_host()
     .run_function(() => if is_link { io.remove("floors") } else { io.rename("floors", folder) })
-}
-
-// Returns every name in the folder, even the hidden ones.
-fn names_in(folder: Str) -> List<Text> {
-  main_host().run_function(() => io.list_names("./{folder}"))
 }
 
 // Counts the floors of the batch that a run has saved in the folder, or is writing there.
