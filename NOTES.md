@@ -25,8 +25,10 @@
 12. With `--station-zones`, the zone that has a station has no other cell.
 13. `--station-zones` changes no rack, station or cleared rack, and a zone that had no station keeps
     exactly its cells and its marks.
+14. A save that can't write both new files in full leaves the old ones as they were.
 
-Rules 1 to 8, 12 and 13 hold with rows and without. Rules 1 to 11 hold with `--station-zones` too.
+Rules 9 to 11 are for floors with rows, and 12 and 13 for `--station-zones`. Each rule holds whatever
+the other options are.
 
 ## Other rules
 - A vehicle takes one cell, so a zone of capacity 12 has at most 12 cells, and may have exactly 12.
@@ -54,8 +56,11 @@ Rules 1 to 8, 12 and 13 hold with rows and without. Rules 1 to 11 hold with `--s
   runs out well before that.
 - File names have only the seed, so saving replaces that seed's earlier files, whatever their options.
   Each file is saved whole. If either is read-only, a link or a folder, neither is touched.
-- A failure to save ends the batch, and leaves the other floors' files as they are. It or a kill can
-  leave one text, old or new, with no picture. A floor's line is printed only once both are saved.
+- A failure to save ends the batch, and leaves the other floors' files as they are. A kill, or a
+  failure after both new files are written and synced, can leave one text, old or new, with no
+  picture. A floor's line is printed only once both are saved.
+- Saving needs room for the new files beside the old ones. They're written under hidden names, which
+  a stopped run may leave. Saving that floor again clears those away, if the disk has locks.
 - A floor's save begins once the floor is made, before any wait for the lock. Both files go in the
   folder that has the name then, wherever it's moved. The next floor looks the name up again, and
   exits with 1 if nothing has it.

@@ -1,6 +1,9 @@
 // The command line of depot, which generates warehouse floors.
 import cli
+import file_changes { PendingFile, SaveOptions, with_uncommitted_file_in }
 import io
+import system { OpenFile }
+import system { Disk }
 import ./floor { Floor, Recipe, Side, max_cells }
 import ./layout { Rows, Span }
 import ./listing
@@ -8,24 +11,24 @@ import ./partition { Capacity }
 import ./picture
 import ./racks { Percent }
 
-// A file is only ever written whole. Nothing in the folder is reached by a path, which may lead to
-// another folder each time that it's used.
+// A file is only ever written under a hidden name, and then renamed. Nothing in the folder is
+// reached by a path, which may lead to another folder each time that it's used.
 claim never uses files except [
   io.make_folders,
   io.Folder.open_to_edit,
   io.Folder.lock,
-  io.Folder.save_with,
   io.Folder.remove,
+  with_uncommitted_file_in,
+  write_in_full,
+  PendingFile.commit,
 ]
 
 // Only `save_pair` writes or removes a file.
-claim never uses io.Folder.save_with except [save_pair]
+claim never uses with_uncommitted_file_in except [save_pair]
 claim never uses io.Folder.remove except [save_pair]
 
 // No save follows one that failed.
-claim before io.Folder.save_with(_) {
-  io.Folder.save_with never failed and io.Folder.remove never failed
-}
+claim before save_pair(_) { save_pair never failed }
 
 type Count = Int where it >= 1
 
@@ -100,30 +103,56 @@ fn wait_for_turn(folder: io.Folder) -> io.Lock? {
   folder.lock() catch io.Error { reason: :unsupported, .. } { return none }
 }
 
-// Removes the old picture, replaces the text and then adds the new picture, so that wherever this
-// stops, the two never show different floors.
+// Writes both new files in full. Only then does it remove the old picture, replace the text and add
+// the new picture, so that wherever this stops, the two never show different floors.
 fn save_pair(folder: io.Folder, text_file: Str, text: Str, svg_file: Str, svg: Str) {
-  claim before io.Folder.remove(_, removed) { removed == svg_file }
-  claim if succeeds {
-    io.Folder.save_with(path: text_file) returned _
-      and io.Folder.save_with(path: svg_file) returned _
+  // Neither old file is touched until both new ones are written in full.
+  claim before io.Folder.remove(_, removed) { removed == svg_file and are_written(text, svg) }
+  claim before PendingFile.commit(_) { are_written(text, svg) }
+
+  // No file gets its name until it's whole, or after a step has failed.
+  claim before PendingFile.commit(pending) {
+    write_in_full(pending) returned _
+      and io.Folder.remove returned _
+      and PendingFile.commit never failed
   }
 
-  // Both saves begin before the removal. So if either file may not be replaced, neither is touched,
-  // and the new picture has the old one's permissions. The inner save ends first.
-  folder.save_with(svg_file, fill: add_svg => {
-    add_svg(svg)
-    folder.save_with(text_file, fill: add_text => {
-      add_text(text)
+  claim if succeeds {
+    with_uncommitted_file_in(path: text_file) returned _
+      and with_uncommitted_file_in(path: svg_file) returned _
+      and are_written(text, svg)
+      and after write_in_full(pending) returned _ { PendingFile.commit(pending) returned _ }
+  }
+
+  // If either file may not be replaced, this fails before either is touched.
+  options = SaveOptions { mode: 0o666 }
+  with_uncommitted_file_in(folder, svg_file, options, new_svg => {
+    with_uncommitted_file_in(folder, text_file, options, new_text => {
+      write_in_full(new_text, text) catch reason { fail folder.error(text_file, reason) }
+      write_in_full(new_svg, svg) catch reason { fail folder.error(svg_file, reason) }
       folder.remove(svg_file)
+      new_text.commit()
+      new_svg.commit()
     })
   })
 }
 
+spec fn are_written(text: Str, svg: Str) -> Bool {
+  write_in_full(contents: text) returned _ and write_in_full(contents: svg) returned _
+}
+
+// Some disks only say that they're full when a file is synced.
+fn write_in_full(pending: PendingFile, contents: Str) {
+  claim before OpenFile.sync(_) { OpenFile.write_at(at: 0, data: contents) returned _ }
+  claim if succeeds { OpenFile.sync returned _ }
+  claim never uses files except [OpenFile.write_at, OpenFile.sync]
+
+  pending.file.write_at(0, contents)
+  pending.file.sync()
+}
+
 fn main() -> u8 {
-  claim if result == 0 {
-    io.Folder.save_with never failed and io.Folder.remove never failed
-  }
+  claim if result == 0 { save_pair never failed }
 
   options = cli.read<Options>("depot") catch e { return cli.report(e) }
   run(options) catch e { return io.report(1, "depot: {e}") }

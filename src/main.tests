@@ -721,7 +721,7 @@ fn floors_begun(folder: Str, wanted: Saved) -> Int {
 }
 
 // The batch makes fewer file operations than this.
-const max_operations = 70
+const max_operations = 90
 
 test "whenever the folder is replaced, a floor goes in the one that had the name as its save began"
     with scenarios {
