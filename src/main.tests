@@ -421,6 +421,34 @@ test "saves a floor as text and SVG, and says which racks it cleared" with scena
   })
 }
 
+test "a saved floor's line has its counts in plain digits" with scenarios {
+  with_tool(() => {
+    (arguments, line) = each(
+      (
+        "--width 150 --height 150",
+        "1176 zones, 9 stations, 4 racks cleared at 0,112 0,113 137,132 137,133",
+      ),
+      (
+        "--width 40 --height 25 --density 0 --capacity 1 --picking 1000 --charging 0",
+        "1000 zones, 1000 stations, 0 racks cleared",
+      ),
+    )
+    expect run_command("{arguments} --out floors") == CommandResult { stdout: "floor-1: {line}\n" }
+  })
+}
+
+test "a saved floor's line counts and lists over a thousand cleared racks" with scenarios {
+  arguments =
+    "--seed 12 --width 1300 --height 1 --density 99 --capacity 2000 --picking 1 --charging 1"
+  aisles = [46, 333, 644, 680, 853, 865, 889, 971, 972, 1018]
+  cleared = List.filled_by(1245, i => 42 + i).filter(x => not aisles.has(x)).map(x => "{x},0")
+  with_tool(() => {
+    expect run_command("{arguments} --out floors") == CommandResult {
+      stdout: "floor-12: 1 zone, 2 stations, 1235 racks cleared at {cleared.join(" ")}\n",
+    }
+  })
+}
+
 test "each saved picture is well formed, and shows the floor in the text beside it" with scenarios {
   with_tool(() => {
     expect run_command("--width 40 --height 24 --density 75 --count 2 --out floors").exit_code == 0
