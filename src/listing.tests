@@ -287,3 +287,25 @@ test "every aisle cell can have a station" {
     charging: 30,
   })
 }
+
+type Long = Int where 1000 <= it <= 2500
+type Many = Int where 0 <= it <= 1500
+
+// These floors are long enough for each count to pass 1,000.
+test "a script can read any floor's counts from its summary, where only cells have commas" (
+  seed: u64,
+  width: Long,
+  density: Percent,
+  capacity: Short,
+  picking: Many,
+) {
+  recipe = Recipe { seed, width, height: 1, density, capacity, picking, charging: 0 }
+  made = generate(recipe) catch TooFewAisles { .. } { return }
+  listed = read_back(render(made))
+  line = summary(made).replace(", ", " ")
+
+  words = line.words().map(word => "{word}")
+  expect words.filter_map(word => word.to_int())
+    == [listed.zones.size, listed.stations.size, listed.cleared.size]
+  expect words.filter(word => word.has(',')) == listed.cleared.map(spot => "{spot.x},{spot.y}")
+}
