@@ -33,6 +33,15 @@ Saving a floor of 1,000 by 1,000 takes about a second and 200 MB, or up to 1.3 G
 Rows make more zones, so that's 270 MB with rows of 8, and 700 MB with rows of 1.
 A zone is one path in the SVG, so one of some 400,000 cells is more than libxml2 reads by default.
 
+## What it reports
+With `--out`, each floor gets a line on standard output once it's saved:
+
+    floor-SEED: N zones, N stations, N racks cleared at X,Y X,Y …
+    floor-1: 1176 zones, 9 stations, 4 racks cleared at 0,112 0,113 137,132 137,133
+
+Every count is plain digits. A count of 1 has `zone`, `station` or `rack`, and if no rack was
+cleared, the line ends at `cleared`.
+
 ## The text
 `out/depot --seed 3 --width 16 --height 6 --density 55 --picking 1 --charging 1` prints:
 

@@ -29,9 +29,9 @@ pub fn render(floor: Floor) -> Text uses nothing {
 
 // Returns one line that counts the zones and stations, and names the racks that were cleared.
 pub fn summary(floor: Floor) -> Text uses nothing {
-  zones = floor.zoning.zones.size().with_noun("zone", "zones")
-  stations = floor.stations.size.with_noun("station", "stations")
-  cleared = floor.cleared.size.with_noun("rack", "racks")
+  zones = counted(floor.zoning.zones.size(), "zone")
+  stations = counted(floor.stations.size, "station")
+  cleared = counted(floor.cleared.size, "rack")
   places = if floor.cleared.is_empty() {
     ""
   } else {
@@ -39,6 +39,11 @@ pub fn summary(floor: Floor) -> Text uses nothing {
   }
 
   "{zones}, {stations}, {cleared} cleared{places}"
+}
+
+// Unlike `with_noun`, this writes no commas, which would make a count look like a cell.
+fn counted(count: Int, noun: Str) -> Text {
+  if count == 1 { "1 {noun}" } else { "{count} {noun}s" }
 }
 
 fn zone_line(zoning: Zoning, id: Id<Zone>) -> Text {

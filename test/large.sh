@@ -7,7 +7,7 @@ density=${DENSITY:-95}
 
 "$PROGRAM" --width 1000 --height 1000 --density "$density" --picking 2000 --charging 200 \
   --out floors > report
-grep -q '^floor-1: [0-9,]* zones, 2,200 stations, [0-9,]* racks cleared at ' report
+grep -q '^floor-1: [0-9]* zones, 2200 stations, [0-9]* racks cleared at ' report
 test "$(tail -n 1 floors/floor-1.svg)" = '</svg>'
 
 # Each aisle cell has to be listed once, in a zone of at most 12 cells.

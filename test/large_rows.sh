@@ -7,7 +7,7 @@ width=${WIDTH:-100}
 
 "$PROGRAM" --width "$width" --height 1000 --row-length 8 --density 58 --picking 400 --charging 40 \
   --out floors > report
-grep -q '^floor-1: [0-9,]* zones, 440 stations, 0 racks cleared$' report
+grep -q '^floor-1: [0-9]* zones, 440 stations, 0 racks cleared$' report
 test "$(tail -n 1 floors/floor-1.svg)" = '</svg>'
 
 # Each aisle cell has to be listed once, in a zone that's marked narrow just if the cell is narrow.

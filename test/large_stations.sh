@@ -9,7 +9,7 @@ options="$options --density ${DENSITY:-95} --capacity ${CAPACITY:-12}"
 "$PROGRAM" $options > plain
 "$PROGRAM" $options --station-zones --out floors > report
 zones=$(grep -c '^zone ' floors/floor-1.txt)
-tr -d , < report | grep -q "^floor-1: $zones zones 2200 stations "
+grep -q "^floor-1: $zones zones, 2200 stations, " report
 test "$(tail -n 1 floors/floor-1.svg)" = '</svg>'
 
 # The racks, the stations and the cleared racks are the same.
