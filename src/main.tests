@@ -449,6 +449,49 @@ test "a saved floor's line counts and lists over a thousand cleared racks" with 
   })
 }
 
+test "warns of a saved floor that's mostly sealed, and goes on with the batch" with scenarios {
+  with_tool(() => {
+    expect run_command("--seed 247 --picking 1 --charging 1 --count 2 --out floors")
+      == CommandResult {
+        stdout: "floor-247: 83 zones, 2 stations, 0 racks cleared\n"
+          + "floor-248: 81 zones, 2 stations, 2 racks cleared at 6,5 7,5\n",
+        stderr: "depot: warning: floor-247 has 918 of 922 aisle cells sealed\n",
+      }
+  })
+}
+
+test "warns of a printed floor that's just over half sealed" with scenarios {
+  expected = """
+    floor seed 113 width 12 height 4 density 60 capacity 12 picking 1 charging 1
+    row .####.....#.
+    row .P####.####.
+    row ...########.
+    row .C.########.
+    station P1 picking at 1,1
+    station C1 charging at 1,3
+    zone 1 capacity 12 cells 0,0 0,1 1,1 0,2 1,2 2,2 0,3 1,3 2,3 stations P1 C1
+    zone 2 capacity 12 cells 5,0 6,0 7,0 8,0 9,0 6,1 sealed
+    zone 3 capacity 12 cells 11,0 11,1 11,2 11,3 sealed
+    """
+  with_tool(() => {
+    expect run_command("--seed 113 --width 12 --height 4 --density 60 --picking 1 --charging 1")
+      == CommandResult {
+        stdout: "{expected}\n",
+        stderr: "depot: warning: floor-113 has 10 of 19 aisle cells sealed\n",
+      }
+  })
+}
+
+test "a warning has its counts in plain digits" with scenarios {
+  with_tool(() => {
+    expect run_command("--seed 3 --width 80 --height 60 --picking 1 --charging 0 --out floors")
+      == CommandResult {
+        stdout: "floor-3: 251 zones, 1 station, 0 racks cleared\n",
+        stderr: "depot: warning: floor-3 has 2617 of 2880 aisle cells sealed\n",
+      }
+  })
+}
+
 test "each saved picture is well formed, and shows the floor in the text beside it" with scenarios {
   with_tool(() => {
     expect run_command("--width 40 --height 24 --density 75 --count 2 --out floors").exit_code == 0
