@@ -8,6 +8,7 @@ import sim
 import system { FakeDisk }
 import tasks
 import ./picture_reader { check_picture }
+import ./text_reader { read_back }
 
 fn with_tool(scene: fn()) { scenarios.run(main, autostart: false, scene) }
 
@@ -489,6 +490,56 @@ test "a warning has its counts in plain digits" with scenarios {
         stdout: "floor-3: 251 zones, 1 station, 0 racks cleared\n",
         stderr: "depot: warning: floor-3 has 2617 of 2880 aisle cells sealed\n",
       }
+  })
+}
+
+// Returns the warning that this floor's text calls for, or nothing.
+fn warning_for(text: Str) -> Text {
+  listed = read_back(text)
+  aisles = listed.marked(".+PC").size
+  sealed = listed.zones.filter(zone => zone.is_sealed).sum(zone => zone.cells.size)
+  if sealed <= aisles - sealed { return "" }
+  "depot: warning: floor-{listed.options["seed"]} has {sealed} of {aisles} aisle cells sealed\n"
+}
+
+type Dense = Int where 40 <= it <= 90
+type Couple = Int where 0 <= it <= 2
+
+test "a batch warns of just the floors that are over half sealed" (
+  seed: u32,
+  density: Dense,
+  picking: Couple,
+  has_station_zones: Bool,
+  is_saved: Bool,
+) with scenarios {
+  var arguments = "--seed {seed} --count 8 --width 30 --height 3 --density {density} --picking {picking} --charging 0"
+  if has_station_zones { arguments += " --station-zones" }
+  with_tool(() => {
+    printed = run_command(arguments)
+    outcome = if is_saved { run_command("{arguments} --out floors") } else { printed }
+    texts = printed.stdout.split_text("floor ").list()[1..].map(rest => "floor {rest}")
+    expect outcome.exit_code == 0 and texts.size == 8
+    expect outcome.stderr == texts.map(text => warning_for(text)).join("")
+  })
+}
+
+test "exactly half sealed gives no warning, and nor does a floor with no aisles" with scenarios {
+  with_tool(() => {
+    half = run_command("--seed 18 --width 12 --height 4 --density 50 --picking 1 --charging 1")
+    listed = read_back(half.stdout)
+    expect listed.zones.filter(zone => zone.is_sealed).sum(zone => zone.cells.size) == 12
+    expect listed.marked(".+PC").size == 24 and half.stderr == ""
+
+    full = run_command("--density 100 --picking 0 --charging 0")
+    expect full.exit_code == 0 and full.stderr == ""
+  })
+}
+
+test "a floor whose save fails gives no warning" with scenarios {
+  with_tool(() => {
+    write_file("floors/floor-247.svg/mine", "a folder is in the way")
+    expect run_command("--seed 247 --picking 1 --charging 1 --out floors")
+      == CommandResult { exit_code: 1, stderr: "depot: \"floors/floor-247.svg\": it's a folder\n" }
   })
 }
 

@@ -33,3 +33,15 @@ test "$status" = 1
 "$PROGRAM" --count 2 --out unreported > /dev/full 2> errors || status=$?
 test "$status" = 101
 test -s unreported/floor-2.svg
+
+# A warning follows its floor's line, and the exit code is the same if it's lost.
+sealed='--seed 247 --picking 1 --charging 1'
+"$PROGRAM" $sealed --count 2 --out floors > report 2>&1
+test "$(echo $(cut -d : -f 1 report))" = 'floor-247 depot floor-248'
+"$PROGRAM" $sealed --count 2 --out floors > report 2> /dev/full
+
+# A floor that couldn't be printed has no warning, but one that was saved does.
+"$PROGRAM" $sealed > /dev/full 2> errors || :
+test "$(grep -c warning errors)" = 0
+"$PROGRAM" $sealed --out floors > /dev/full 2> errors || :
+test "$(grep -c warning errors)" = 1
