@@ -26,6 +26,7 @@
 13. `--station-zones` changes no rack, station or cleared rack, and a zone that had no station keeps
     exactly its cells and its marks.
 14. A save that can't write both new files in full leaves the old ones as they were.
+15. I'm warned exactly when more than half of a floor's aisle cells are sealed, with the right counts.
 
 Rules 9 to 11 are for floors with rows, and 12 and 13 for `--station-zones`. Each rule holds whatever
 the other options are.
@@ -51,7 +52,8 @@ the other options are.
   `station zones`. They do even if the floor has no stations.
 - Zones are numbered in the reading order of their first cells. Their cells and the cleared racks are
   listed in reading order.
-- A floor with no stations has nothing cleared, and no zone marked as sealed.
+- A floor with no stations has nothing cleared, and no zone marked as sealed, so it has no warning.
+- A saved floor's warning follows its line, so a closed pipe that ends the run there loses both.
 - A floor has at most 4,294,967,295 cells, which is all that the zones can link to. Memory usually
   runs out well before that.
 - File names have only the seed, so saving replaces that seed's earlier files, whatever their options.

@@ -42,6 +42,14 @@ With `--out`, each floor gets a line on standard output once it's saved:
 Every count is plain digits. A count of 1 has `zone`, `station` or `rack`, and if no rack was
 cleared, the line ends at `cleared`.
 
+If more than half of a floor's aisle cells are in sealed zones, which no station can reach, it gets a
+line on standard error once it's printed or saved. The batch goes on, with the same exit code.
+
+    depot: warning: floor-SEED has N of N aisle cells sealed
+    depot: warning: floor-3 has 2617 of 2880 aisle cells sealed
+
+Stations and cleared racks count as aisle cells, and these counts are plain digits too.
+
 ## The text
 `out/depot --seed 3 --width 16 --height 6 --density 55 --picking 1 --charging 1` prints:
 

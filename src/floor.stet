@@ -148,6 +148,24 @@ spec fn is_single_file(tiles: Grid<Tile>, cell: Cell) -> Bool {
   left and right or above and below
 }
 
+// Returns the cells of the sealed zones, which are the aisle cells that no station can reach.
+pub fn Floor.sealed_cells(self) -> List<Cell> {
+  claim every cell: Cell {
+    result.has(cell) == (@zoning.owner_of(cell) is some(id) and @zoning.zones.at(id).is_sealed)
+  }
+
+  claim every station in @stations {
+    every cell: Cell {
+      result.has(cell) == (is_aisle(@tiles, cell) and not can_reach(@tiles, station.cell, cell))
+    }
+  }
+
+  claim if @stations.is_empty() { result.is_empty() }
+  claim result.all_distinct(cell => cell)
+
+  racks.aisles(@tiles).filter(cell => @zoning.zone_at(cell) is some(zone) and zone.is_sealed)
+}
+
 // Returns the racks before any are cleared.
 fn Recipe.clustered(self) -> Grid<Tile> { racks.cluster(@seed, @width, @height, @density, @rows) }
 

@@ -1,6 +1,7 @@
 // Writes a floor as text. Each line begins with a word that says what it holds.
 import idmap { Id }
 import ./floor { Floor }
+import ./racks
 import ./zoning { Zone, Zoning }
 
 pub fn render(floor: Floor) -> Text uses nothing {
@@ -39,6 +40,19 @@ pub fn summary(floor: Floor) -> Text uses nothing {
   }
 
   "{zones}, {stations}, {cleared} cleared{places}"
+}
+
+// Returns what to warn of, if more than half of the aisle cells are sealed.
+pub fn warning(floor: Floor) -> Text? uses nothing {
+  // The sealed cells outnumber the rest.
+  claim (result is not none)
+    == (floor.sealed_cells().size > racks.aisles(floor.tiles).size - floor.sealed_cells().size)
+  claim if result is some(words) {
+    words == "{floor.sealed_cells().size} of {racks.aisles(floor.tiles).size} aisle cells sealed"
+  }
+
+  (sealed, aisles) = (floor.sealed_cells().size, racks.aisles(floor.tiles).size)
+  if 2 * sealed > aisles { "{sealed} of {aisles} aisle cells sealed" } else { none }
 }
 
 // Unlike `with_noun`, this writes no commas, which would make a count look like a cell.

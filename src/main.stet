@@ -69,15 +69,33 @@ fn Options.recipe(self, index: Int) -> Recipe {
 }
 
 fn run(options: Options) {
+  claim never uses io.print_error except [deliver]
+  claim if succeeds { deliver.calls.size == options.count }
+
   for index in 0..options.count {
     made = floor.generate(options.recipe(index))
-    if options.out is some(folder) {
-      // The folder is made after the first floor, so that a refused recipe leaves nothing behind.
-      if index == 0 { io.make_folders(folder.path()) }
-      save(made, folder.path())
-    } else {
-      io.with_stdout(add => add(listing.render(made)))
-    }
+
+    // The folder is made after the first floor, so that a refused recipe leaves nothing behind.
+    if index == 0 and options.out is some(folder) { io.make_folders(folder.path()) }
+    deliver(made, options.out?.path())
+  }
+}
+
+fn name_of(made: Floor) -> Text { "floor-{made.recipe.seed}" }
+
+// Saves the floor in `out`, or else prints it, and then gives any warning.
+fn deliver(made: Floor, out: Path?) {
+  claim before io.print_error(_) { save returned _ or io.with_stdout returned _ }
+  claim io.print_error.calls.size == Int(succeeds and listing.warning(made) is not none)
+
+  if out is some(folder) {
+    save(made, folder)
+  } else {
+    io.with_stdout(add => add(listing.render(made)))
+  }
+
+  if listing.warning(made) is some(problem) {
+    io.print_error("depot: warning: {name_of(made)} has {problem}")
   }
 }
 
@@ -85,7 +103,7 @@ fn save(made: Floor, out: Path) {
   claim before Console.print(_) { save_pair returned _ }
   claim io.Folder.open_to_edit.calls.size <= 1
 
-  name = "floor-{made.recipe.seed}"
+  name = name_of(made)
   (text, svg) = (listing.render(made), picture.render(made))
 
   // The save begins here, and stays in this folder even if another takes its name.
