@@ -1,11 +1,7 @@
 # Notes
 
 ## Open questions
-- With `--station-zones`, what should happen to a zone that falls apart when its stations are taken
-  out? The ticket says that it "keeps its other cells", but a robot then couldn't cross it, which
-  breaks rule 2 and SPEC.md. For now the rule wins: each connected piece becomes a zone. That happens
-  on about 4 in 5 default floors, and in none of the ticket's cases. For a small example, try
-  `--seed 6 --width 5 --height 1 --density 0 --picking 1 --charging 0 --station-zones`.
+None.
 
 ## Rules that must always hold
 1. Every aisle cell is in exactly one zone, and no rack is in any.

@@ -152,11 +152,17 @@ With `--station-zones`, all of the above holds, with rows and without, and so do
 - No zones are merged, and a zone's other cells are split up only where its stations cut them apart.
 
 When floors are saved:
-- Each file is written whole or not at all.
+- Each file is saved whole or not at all.
+- A floor's folder is opened once, and no file in it is reached by a path.
+- Nothing is removed or replaced until both of the floor's new files are written and synced.
 - Only a file that's about to be saved again is removed. That it's the picture is only tested. If the
   save then fails, the floor is left with its text and no picture.
 - A floor's line is printed only after both of its files are saved.
 - After a save fails, no other begins, and the exit code isn't 0.
+
+A floor that's been printed or saved gets one warning if more than half of its aisle cells are sealed.
+No other floor gets any. The counts are of all its aisle cells, and of those that no station can
+reach. That they reach standard error in the line that's shown above is only tested.
 
 The compiler also checks that generating, listing and drawing can't use the clock, the system's
 randomness or any other input.
@@ -175,7 +181,9 @@ about runs that finish, and don't rule out a crash or running out of memory.
   look is unchecked, and that its caption fits is judged from the widths of one font's letters.
 - What's on the disk after saving, and the exit code. A batch is run on a simulated machine with a
   folder in each file's way, a disk that fills up, disk errors, kills and power cuts, and beside
-  other runs. That includes the check that a picture shows the floor in the text beside it.
+  other runs. Its folder is also moved or replaced before each file operation. That includes the
+  checks that a picture shows the floor in the text beside it, and that hidden files are cleared away.
+- A saved floor's line, and that its counts are plain digits.
 - That the command line's options reach the floor, and that wrong ones are refused.
 - That the density is met to the nearest cell, racks form blobs and a seed repeats its floor.
 - That with rows, racks take the bays that would be filled first without them.

@@ -3,7 +3,6 @@ import cli
 import file_changes { PendingFile, SaveOptions, with_uncommitted_file_in }
 import io
 import system { OpenFile }
-import system { Disk }
 import ./floor { Floor, Recipe, Side, max_cells }
 import ./layout { Rows, Span }
 import ./listing
@@ -81,8 +80,6 @@ fn run(options: Options) {
   }
 }
 
-fn name_of(made: Floor) -> Text { "floor-{made.recipe.seed}" }
-
 // Saves the floor in `out`, or else prints it, and then gives any warning.
 fn deliver(made: Floor, out: Path?) {
   claim before io.print_error(_) { save returned _ or io.with_stdout returned _ }
@@ -98,6 +95,8 @@ fn deliver(made: Floor, out: Path?) {
     io.print_error("depot: warning: {name_of(made)} has {problem}")
   }
 }
+
+fn name_of(made: Floor) -> Text { "floor-{made.recipe.seed}" }
 
 fn save(made: Floor, out: Path) {
   claim before Console.print(_) { save_pair returned _ }
@@ -159,7 +158,7 @@ spec fn are_written(text: Str, svg: Str) -> Bool {
   write_in_full(contents: text) returned _ and write_in_full(contents: svg) returned _
 }
 
-// Some disks only say that they're full when a file is synced.
+// This syncs the file too, since some disks only say then that they're full.
 fn write_in_full(pending: PendingFile, contents: Str) {
   claim before OpenFile.sync(_) { OpenFile.write_at(at: 0, data: contents) returned _ }
   claim if succeeds { OpenFile.sync returned _ }
