@@ -154,7 +154,7 @@ With `--station-zones`, all of the above holds, with rows and without, and so do
 When floors are saved:
 - Each file is saved whole or not at all.
 - A floor's folder is opened once, and no file in it is reached by a path.
-- Nothing is removed or replaced until both of the floor's new files are written and synced.
+- Neither of a floor's old files is removed or replaced until both new ones are written and synced.
 - Only a file that's about to be saved again is removed. That it's the picture is only tested. If the
   save then fails, the floor is left with its text and no picture.
 - A floor's line is printed only after both of its files are saved.
