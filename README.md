@@ -25,6 +25,10 @@ Build it with `stet release -o out/depot`. Then:
 | `--count` | 1 | How many floors, with seeds that go up from `--seed` |
 | `--out` | | The folder to save in. It prints a line for each floor, with the racks that it cleared |
 
+A file's name has only the seed, so saving replaces that seed's files whatever their options. Use
+another folder for other options. A stopped batch can leave hidden files in the folder, until those
+floors are saved again.
+
 It exits with 2 for a wrong option, and with 1 if the racks and stations don't fit or a save fails.
 If standard output can't be written, it exits with 1, or under `--out` saves the rest of the batch and
 exits with 101. A closed pipe, as after `| head`, ends it with 141, and may cut a batch short.
