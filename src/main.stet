@@ -168,7 +168,7 @@ fn write_in_full(pending: PendingFile, contents: Str) {
   pending.file.sync()
 }
 
-fn main() -> u8 {
+pub fn main() -> u8 {
   claim if result == 0 { save_pair never failed }
 
   options = cli.read<Options>("depot") catch e { return cli.report(e) }

@@ -7,12 +7,12 @@ import server/scenarios {
 import sim
 import system { FakeDisk }
 import tasks
+import ./command { expect_prints, with_tool }
 import ./picture_reader { check_picture }
 import ./text_reader { read_back }
 
-fn with_tool(scene: fn()) { scenarios.run(main, autostart: false, scene) }
-
 test "prints a floor" with scenarios {
+  arguments = "--width 3 --height 2 --density 0 --capacity 4 --picking 1 --charging 1"
   expected = """
     floor seed 1 width 3 height 2 density 0 capacity 4 picking 1 charging 1
     row C.P
@@ -22,14 +22,12 @@ test "prints a floor" with scenarios {
     zone 1 capacity 4 cells 0,0 1,0 0,1 1,1 stations C1
     zone 2 capacity 4 cells 2,0 2,1 stations P1
     """
-  with_tool(() => {
-    expect run_command("--width 3 --height 2 --density 0 --capacity 4 --picking 1 --charging 1")
-      == CommandResult { stdout: "{expected}\n" }
-  })
+  expect_prints(arguments, expected)
 }
 
 // This pins the noise, the shuffles and the tie-breaks, so that a seed keeps its floor.
 test "prints the floor that README.md shows" with scenarios {
+  arguments = "--seed 3 --width 16 --height 6 --density 55 --picking 1 --charging 1"
   expected = """
     floor seed 3 width 16 height 6 density 55 capacity 12 picking 1 charging 1
     row ##P...########.C
@@ -52,10 +50,7 @@ test "prints the floor that README.md shows" with scenarios {
     zone 4 capacity 12 cells 11,4 12,4 13,4 14,4 7,5 8,5 9,5 10,5 11,5 12,5 13,5 14,5
     zone 5 capacity 12 cells 15,5
     """
-  with_tool(() => {
-    expect run_command("--seed 3 --width 16 --height 6 --density 55 --picking 1 --charging 1")
-      == CommandResult { stdout: "{expected}\n" }
-  })
+  expect_prints(arguments, expected)
 }
 
 test "prints rows of racks, with a zone for each junction and each narrow stretch" with scenarios {
@@ -88,9 +83,7 @@ test "prints rows of racks, with a zone for each junction and each narrow stretc
     zone 18 capacity 12 cells 4,5 narrow
     zone 19 capacity 12 cells 8,5 narrow
     """
-  with_tool(() => {
-    expect run_command(arguments) == CommandResult { stdout: "{expected}\n" }
-  })
+  expect_prints(arguments, expected)
 }
 
 test "prints rows longer than the floor, and splits their lanes by capacity" with scenarios {
@@ -111,9 +104,7 @@ test "prints rows longer than the floor, and splits their lanes by capacity" wit
     zone 7 capacity 3 cells 1,3 2,3 3,3 narrow
     zone 8 capacity 3 cells 4,3 narrow
     """
-  with_tool(() => {
-    expect run_command(arguments) == CommandResult { stdout: "{expected}\n" }
-  })
+  expect_prints(arguments, expected)
 }
 
 test "prints lanes two wide, where no zone is narrow" with scenarios {
@@ -131,9 +122,7 @@ test "prints lanes two wide, where no zone is narrow" with scenarios {
     row ..###..###
     zone 1 capacity 100 cells 0,0 1,0 5,0 6,0 0,1 1,1 2,1 3,1 4,1 5,1 6,1 7,1 8,1 9,1 0,2 1,2 2,2 3,2 4,2 5,2 6,2 7,2 8,2 9,2 0,3 1,3 5,3 6,3 0,4 1,4 5,4 6,4 0,5 1,5 2,5 3,5 4,5 5,5 6,5 7,5 8,5 9,5 0,6 1,6 2,6 3,6 4,6 5,6 6,6 7,6 8,6 9,6 0,7 1,7 5,7 6,7
     """
-  with_tool(() => {
-    expect run_command(arguments) == CommandResult { stdout: "{expected}\n" }
-  })
+  expect_prints(arguments, expected)
 }
 
 test "prints rows with empty bays, whose racks still gather in blobs" with scenarios {
@@ -170,9 +159,7 @@ test "prints rows with empty bays, whose racks still gather in blobs" with scena
     zone 20 capacity 100 cells 7,6
     zone 21 capacity 100 cells 8,6 narrow
     """
-  with_tool(() => {
-    expect run_command(arguments) == CommandResult { stdout: "{expected}\n" }
-  })
+  expect_prints(arguments, expected)
 }
 
 test "prints stations in the last free bays" with scenarios {
@@ -211,9 +198,7 @@ test "prints stations in the last free bays" with scenarios {
     zone 22 capacity 12 cells 6,5 stations C1 narrow
     zone 23 capacity 12 cells 8,5 narrow
     """
-  with_tool(() => {
-    expect run_command(arguments) == CommandResult { stdout: "{expected}\n" }
-  })
+  expect_prints(arguments, expected)
 }
 
 test "gives each station a zone to itself, and numbers the zones afresh" with scenarios {
@@ -242,9 +227,7 @@ test "gives each station a zone to itself, and numbers the zones afresh" with sc
     zone 6 capacity 12 cells 11,4 12,4 13,4 14,4 7,5 8,5 9,5 10,5 11,5 12,5 13,5 14,5
     zone 7 capacity 12 cells 15,5
     """
-  with_tool(() => {
-    expect run_command("{arguments} --station-zones") == CommandResult { stdout: "{expected}\n" }
-  })
+  expect_prints("{arguments} --station-zones", expected)
 }
 
 test "takes two stations out of one zone, and merges nothing" with scenarios {
@@ -263,9 +246,7 @@ test "takes two stations out of one zone, and merges nothing" with scenarios {
     zone 4 capacity 12 cells 4,2 stations P1
     zone 5 capacity 12 cells 5,2
     """
-  with_tool(() => {
-    expect run_command("{arguments} --station-zones") == CommandResult { stdout: "{expected}\n" }
-  })
+  expect_prints("{arguments} --station-zones", expected)
 }
 
 test "station zones leave the sealed zones as they were" with scenarios {
@@ -292,9 +273,7 @@ test "station zones leave the sealed zones as they were" with scenarios {
     zone 7 capacity 6 cells 10,4 11,4
     zone 8 capacity 6 cells 12,4 stations C1
     """
-  with_tool(() => {
-    expect run_command("{arguments} --station-zones") == CommandResult { stdout: "{expected}\n" }
-  })
+  expect_prints("{arguments} --station-zones", expected)
 }
 
 test "a station's own zone is narrow if its cell is" with scenarios {
@@ -318,9 +297,7 @@ test "a station's own zone is narrow if its cell is" with scenarios {
     zone 10 capacity 12 cells 3,2 stations C1 narrow
     zone 11 capacity 12 cells 6,2 narrow
     """
-  with_tool(() => {
-    expect run_command("{arguments} --station-zones") == CommandResult { stdout: "{expected}\n" }
-  })
+  expect_prints("{arguments} --station-zones", expected)
 }
 
 test "a zone that had only stations goes" with scenarios {
@@ -335,9 +312,7 @@ test "a zone that had only stations goes" with scenarios {
     zone 2 capacity 12 cells 1,0 stations C2
     zone 3 capacity 12 cells 2,0 stations P1
     """
-  with_tool(() => {
-    expect run_command("{arguments} --station-zones") == CommandResult { stdout: "{expected}\n" }
-  })
+  expect_prints("{arguments} --station-zones", expected)
 }
 
 test "the first line names station zones even with no stations" with scenarios {
@@ -349,9 +324,7 @@ test "the first line names station zones even with no stations" with scenarios {
     zone 1 capacity 4 cells 0,0 1,0 0,1 1,1
     zone 2 capacity 4 cells 2,0 2,1
     """
-  with_tool(() => {
-    expect run_command("{arguments} --station-zones") == CommandResult { stdout: "{expected}\n" }
-  })
+  expect_prints("{arguments} --station-zones", expected)
 }
 
 test "a zone that a station cuts in two becomes two zones" with scenarios {
@@ -364,9 +337,7 @@ test "a zone that a station cuts in two becomes two zones" with scenarios {
     zone 2 capacity 12 cells 2,0 stations P1
     zone 3 capacity 12 cells 3,0 4,0
     """
-  with_tool(() => {
-    expect run_command("{arguments} --station-zones") == CommandResult { stdout: "{expected}\n" }
-  })
+  expect_prints("{arguments} --station-zones", expected)
 }
 
 test "a saved floor's line counts its station zones" with scenarios {
@@ -462,6 +433,7 @@ test "warns of a saved floor that's mostly sealed, and goes on with the batch" w
 }
 
 test "warns of a printed floor that's just over half sealed" with scenarios {
+  arguments = "--seed 113 --width 12 --height 4 --density 60 --picking 1 --charging 1"
   expected = """
     floor seed 113 width 12 height 4 density 60 capacity 12 picking 1 charging 1
     row .####.....#.
@@ -474,13 +446,7 @@ test "warns of a printed floor that's just over half sealed" with scenarios {
     zone 2 capacity 12 cells 5,0 6,0 7,0 8,0 9,0 6,1 sealed
     zone 3 capacity 12 cells 11,0 11,1 11,2 11,3 sealed
     """
-  with_tool(() => {
-    expect run_command("--seed 113 --width 12 --height 4 --density 60 --picking 1 --charging 1")
-      == CommandResult {
-        stdout: "{expected}\n",
-        stderr: "depot: warning: floor-113 has 10 of 19 aisle cells sealed\n",
-      }
-  })
+  expect_prints(arguments, expected, "depot: warning: floor-113 has 10 of 19 aisle cells sealed\n")
 }
 
 test "a warning has its counts in plain digits" with scenarios {
