@@ -1,10 +1,10 @@
-// Checks the rules in SPEC.md and NOTES.md on a floor's text. The checks share no code with the
-// generator.
-import ./floor { Recipe, TooFewBays, generate }
-import ./layout { Rows }
-import ./racks { Percent }
+// Checks the generator against the rules in SPEC.md, README.md and NOTES.md, by reading its floors'
+// text. The checks share no code with the generator.
+import ./listing { summary }
 import ./stations { TooFewAisles }
 import ./text_reader { Listed, ListedZone, Spot, around, read_back }
+
+fn listed_floor(recipe: Recipe) -> Listed { read_back(listing.render(generate(recipe))) }
 
 fn reached(start: Spot, open: Set<Spot>) -> Set<Spot> {
   var seen = Set.of([start]), waiting: List<Spot> = [start]
@@ -82,7 +82,7 @@ fn check_racks(listed: Listed, recipe: Recipe) {
     and listed.cleared.size == listed.marked("+").size
 
   // With no stations nothing is cleared, so this shows where the racks were.
-  untouched = read_back(render(generate(Recipe { ..recipe, picking: 0, charging: 0 })))
+  untouched = listed_floor(Recipe { ..recipe, picking: 0, charging: 0 })
   expect untouched.marked("#") == listed.marked("#+")
 }
 
@@ -164,7 +164,7 @@ fn with_stations_taken_out(plain: Listed) -> List<ListedZone> {
 
 // `plain` is the recipe's floor without station zones.
 fn check_station_zones(plain: Listed, recipe: Recipe) {
-  listed = read_back(render(generate(Recipe { ..recipe, has_station_zones: true })))
+  listed = listed_floor(Recipe { ..recipe, has_station_zones: true })
   expect listed.options.keys() == plain.options.keys() + ["station-zones"]
   expect listed.options.values() == plain.options.values() + ["yes"]
   expect listed.zones == with_stations_taken_out(plain)
@@ -182,7 +182,7 @@ fn check_station_zones(plain: Listed, recipe: Recipe) {
 }
 
 fn check(recipe: Recipe) -> Listed {
-  listed = read_back(render(generate(recipe)))
+  listed = listed_floor(recipe)
   var names: List<Text> = ["seed", "width", "height", "density", "capacity", "picking", "charging"]
   var values: List<Text> = [
     "{recipe.seed}",
@@ -301,7 +301,7 @@ test "a script can read any floor's counts from its summary, where only cells ha
 ) {
   recipe = Recipe { seed, width, height: 1, density, capacity, picking, charging: 0 }
   made = generate(recipe) catch TooFewAisles { .. } { return }
-  listed = read_back(render(made))
+  listed = read_back(listing.render(made))
   line = summary(made).replace(", ", " ")
 
   words = line.words().map(word => "{word}")
