@@ -44,6 +44,53 @@ test "prints the floor that README.md shows" with scenarios {
   expect_prints(arguments, expected)
 }
 
+test "prints a batch that ends at the largest seed" with scenarios {
+  arguments = "--seed 18446744073709551614 --width 3 --height 2 --density 0 --capacity 4"
+    + " --picking 0 --charging 0 --count 2"
+  expected = """
+    floor seed 18446744073709551614 width 3 height 2 density 0 capacity 4 picking 0 charging 0
+    row ...
+    row ...
+    zone 1 capacity 4 cells 0,0 1,0 0,1 1,1
+    zone 2 capacity 4 cells 2,0 2,1
+    floor seed 18446744073709551615 width 3 height 2 density 0 capacity 4 picking 0 charging 0
+    row ...
+    row ...
+    zone 1 capacity 4 cells 0,0 1,0 0,1 1,1
+    zone 2 capacity 4 cells 2,0 2,1
+    """
+  expect_prints(arguments, expected)
+}
+
+test "prints a floor that's all racks, and so has no zones" with scenarios {
+  arguments = "--width 3 --height 2 --density 100 --picking 0 --charging 0"
+  expected = """
+    floor seed 1 width 3 height 2 density 100 capacity 12 picking 0 charging 0
+    row ###
+    row ###
+    """
+  expect_prints(arguments, expected)
+}
+
+test "prints a zone for each cell at a capacity of 1" with scenarios {
+  arguments = "--seed 4 --width 5 --height 2 --density 25 --capacity 1 --picking 1 --charging 1"
+  expected = """
+    floor seed 4 width 5 height 2 density 25 capacity 1 picking 1 charging 1
+    row ...#.
+    row C.P##
+    station P1 picking at 2,1
+    station C1 charging at 0,1
+    zone 1 capacity 1 cells 0,0
+    zone 2 capacity 1 cells 1,0
+    zone 3 capacity 1 cells 2,0
+    zone 4 capacity 1 cells 4,0 sealed
+    zone 5 capacity 1 cells 0,1 stations C1
+    zone 6 capacity 1 cells 1,1
+    zone 7 capacity 1 cells 2,1 stations P1
+    """
+  expect_prints(arguments, expected)
+}
+
 test "prints rows of racks, with a zone for each junction and each narrow stretch" with scenarios {
   arguments = "--width 9 --height 6 --density 44 --picking 0 --charging 0 --row-length 3"
   expected = """
@@ -289,6 +336,33 @@ test "a station's own zone is narrow if its cell is" with scenarios {
     zone 11 capacity 12 cells 6,2 narrow
     """
   expect_prints("{arguments} --station-zones", expected)
+}
+
+test "prints station zones among rows with wide lanes" with scenarios {
+  arguments = "--seed 5 --width 10 --height 5 --density 14 --capacity 8"
+    + " --picking 2 --charging 1 --row-length 3 --lane-width 2 --station-zones"
+  expected = """
+    floor seed 5 width 10 height 5 density 14 capacity 8 picking 2 charging 1 row-length 3 lane-width 2 station-zones yes
+    row ..#CP..###
+    row ..........
+    row ..........
+    row ...P...###
+    row ..........
+    station P1 picking at 4,0
+    station P2 picking at 3,3
+    station C1 charging at 3,0
+    zone 1 capacity 8 cells 0,0 1,0 0,1 1,1 2,1 0,2 1,2 2,2
+    zone 2 capacity 8 cells 3,0 stations C1
+    zone 3 capacity 8 cells 4,0 stations P1
+    zone 4 capacity 8 cells 5,0 6,0 3,1 4,1 5,1 3,2
+    zone 5 capacity 8 cells 6,1 7,1 8,1 4,2 5,2 6,2 7,2 8,2
+    zone 6 capacity 8 cells 9,1 9,2
+    zone 7 capacity 8 cells 0,3 1,3 2,3 0,4 1,4 2,4 3,4
+    zone 8 capacity 8 cells 3,3 stations P2
+    zone 9 capacity 8 cells 4,3 5,3 6,3 4,4 5,4 6,4
+    zone 10 capacity 8 cells 7,4 8,4 9,4 narrow
+    """
+  expect_prints(arguments, expected)
 }
 
 test "a zone that had only stations goes" with scenarios {

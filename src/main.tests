@@ -249,6 +249,13 @@ test "refuses what doesn't fit in the bays, and makes no folder for it" with sce
   })
 }
 
+test "the density that a refusal names does fit" with scenarios {
+  expect_prints(
+    "--density 39 --row-length 8 --lane-width 2 --out new/floors",
+    "floor-1: 94 zones, 9 stations, 0 racks cleared",
+  )
+}
+
 test "refuses options that are out of range" with scenarios {
   with_tool(() => {
     (arguments, message) = each(
@@ -317,6 +324,21 @@ test "if a file is blocked, the floors before its own stay and no other is touch
     expect read_file("floors/{batch_files[at]}/mine") == "a folder is in the way"
     saved = at - at % 2
     expect files_in("floors") == wanted.files[..saved] + before[saved..]
+  })
+}
+
+test "a batch stops at the first floor that it can't save" with scenarios {
+  with_tool(() => {
+    write_file("floors/floor-2.txt/keep", "x\n")
+    expect run_command("--count 3 --out floors") == CommandResult {
+      exit_code: 1,
+      stdout: "floor-1: 86 zones, 9 stations, 1 rack cleared at 30,29\n",
+      stderr: "depot: \"floors/floor-2.txt\": it's a folder\n",
+    }
+
+    expect names_in("floors") == ["floor-1.svg", "floor-1.txt", "floor-2.txt"]
+    expect read_file("floors/floor-1.txt") == run_command("").stdout
+    expect read_file("floors/floor-2.txt/keep") == "x\n"
   })
 }
 
