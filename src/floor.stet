@@ -148,6 +148,9 @@ spec fn is_single_file(tiles: Grid<Tile>, cell: Cell) -> Bool {
   left and right or above and below
 }
 
+// Returns what the floor's files and its reports call it.
+pub fn Floor.name(self) -> Text { "floor-{@recipe.seed}" }
+
 // Returns the cells of the sealed zones, which are the aisle cells that no station can reach.
 pub fn Floor.sealed_cells(self) -> List<Cell> {
   claim every cell: Cell {

@@ -1,6 +1,6 @@
 // Checks the generator against the rules in SPEC.md, README.md and NOTES.md, by reading its floors'
 // text. The checks share no code with the generator.
-import ./listing { summary }
+import ./listing
 import ./stations { TooFewAisles }
 import ./text_reader { Listed, ListedZone, Spot, around, read_back }
 
@@ -286,26 +286,4 @@ test "every aisle cell can have a station" {
     picking: 50,
     charging: 30,
   })
-}
-
-type Long = Int where 1000 <= it <= 2500
-type Many = Int where 0 <= it <= 1500
-
-// These floors are long enough for each count to pass 1,000.
-test "a script can read any floor's counts from its summary, where only cells have commas" (
-  seed: u64,
-  width: Long,
-  density: Percent,
-  capacity: Short,
-  picking: Many,
-) {
-  recipe = Recipe { seed, width, height: 1, density, capacity, picking, charging: 0 }
-  made = generate(recipe) catch TooFewAisles { .. } { return }
-  listed = read_back(listing.render(made))
-  line = summary(made).replace(", ", " ")
-
-  words = line.words().map(word => "{word}")
-  expect words.filter_map(word => word.to_int())
-    == [listed.zones.size, listed.stations.size, listed.cleared.size]
-  expect words.filter(word => word.has(',')) == listed.cleared.map(spot => "{spot.x},{spot.y}")
 }

@@ -1,7 +1,6 @@
 // Writes a floor as text. Each line begins with a word that says what it holds.
 import idmap { Id }
 import ./floor { Floor }
-import ./racks
 import ./zoning { Zone, Zoning }
 
 pub fn render(floor: Floor) -> Text uses nothing {
@@ -26,38 +25,6 @@ pub fn render(floor: Floor) -> Text uses nothing {
   for id in floor.zoning.zones.ids() { text.add(zone_line(floor.zoning, id)) }
 
   text
-}
-
-// Returns one line that counts the zones and stations, and names the racks that were cleared.
-pub fn summary(floor: Floor) -> Text uses nothing {
-  zones = counted(floor.zoning.zones.size(), "zone")
-  stations = counted(floor.stations.size, "station")
-  cleared = counted(floor.cleared.size, "rack")
-  places = if floor.cleared.is_empty() {
-    ""
-  } else {
-    " at {floor.cleared.map(cell => "{cell}").join(" ")}"
-  }
-
-  "{zones}, {stations}, {cleared} cleared{places}"
-}
-
-// Returns what to warn of, if more than half of the aisle cells are sealed.
-pub fn warning(floor: Floor) -> Text? uses nothing {
-  // The sealed cells outnumber the rest.
-  claim (result is not none)
-    == (floor.sealed_cells().size > racks.aisles(floor.tiles).size - floor.sealed_cells().size)
-  claim if result is some(words) {
-    words == "{floor.sealed_cells().size} of {racks.aisles(floor.tiles).size} aisle cells sealed"
-  }
-
-  (sealed, aisles) = (floor.sealed_cells().size, racks.aisles(floor.tiles).size)
-  if 2 * sealed > aisles { "{sealed} of {aisles} aisle cells sealed" } else { none }
-}
-
-// Unlike `with_noun`, this writes no commas, which would make a count look like a cell.
-fn counted(count: Int, noun: Str) -> Text {
-  if count == 1 { "1 {noun}" } else { "{count} {noun}s" }
 }
 
 fn zone_line(zoning: Zoning, id: Id<Zone>) -> Text {

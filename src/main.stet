@@ -9,6 +9,7 @@ import ./listing
 import ./partition { Capacity }
 import ./picture
 import ./racks { Percent }
+import ./report
 
 // A file is only ever written under a hidden name, and then renamed. Nothing in the folder is
 // reached by a path, which may lead to another folder each time that it's used.
@@ -83,7 +84,7 @@ fn run(options: Options) {
 // Saves the floor in `out`, or else prints it, and then gives any warning.
 fn deliver(made: Floor, out: Path?) {
   claim before io.print_error(_) { save returned _ or io.with_stdout returned _ }
-  claim io.print_error.calls.size == Int(succeeds and listing.warning(made) is not none)
+  claim io.print_error.calls.size == Int(succeeds and report.warning(made) is not none)
 
   if out is some(folder) {
     save(made, folder)
@@ -91,18 +92,14 @@ fn deliver(made: Floor, out: Path?) {
     io.with_stdout(add => add(listing.render(made)))
   }
 
-  if listing.warning(made) is some(problem) {
-    io.print_error("depot: warning: {name_of(made)} has {problem}")
-  }
+  if report.warning(made) is some(line) { io.print_error(line) }
 }
-
-fn name_of(made: Floor) -> Text { "floor-{made.recipe.seed}" }
 
 fn save(made: Floor, out: Path) {
   claim before Console.print(_) { save_pair returned _ }
   claim io.Folder.open_to_edit.calls.size <= 1
 
-  name = name_of(made)
+  name = made.name()
   (text, svg) = (listing.render(made), picture.render(made))
 
   // The save begins here, and stays in this folder even if another takes its name.
@@ -111,7 +108,7 @@ fn save(made: Floor, out: Path) {
   save_pair(folder, "{name}.txt", text, "{name}.svg", svg)
   _ = take lock
 
-  Console.print("{name}: {listing.summary(made)}")
+  Console.print(report.summary(made))
 }
 
 // Keeps out other runs, which may be saving the same seed with other options. Returns none on a
