@@ -1,15 +1,14 @@
 // The command line of depot, which generates warehouse floors.
 import cli
-import file_changes { PendingFile, SaveOptions, with_uncommitted_file_in }
+import file_changes { PendingFile, with_uncommitted_file_in }
 import io
-import system { OpenFile }
 import ./floor { Floor, Recipe, Side, max_cells }
 import ./layout { Rows, Span }
 import ./listing
 import ./partition { Capacity }
-import ./picture
 import ./racks { Percent }
 import ./report
+import ./saving
 
 // A file is only ever written under a hidden name, and then renamed. Nothing in the folder is
 // reached by a path, which may lead to another folder each time that it's used.
@@ -19,16 +18,16 @@ claim never uses files except [
   io.Folder.lock,
   io.Folder.remove,
   with_uncommitted_file_in,
-  write_in_full,
+  saving.write_in_full,
   PendingFile.commit,
 ]
 
 // Only `save_pair` writes or removes a file.
-claim never uses with_uncommitted_file_in except [save_pair]
-claim never uses io.Folder.remove except [save_pair]
+claim never uses with_uncommitted_file_in except [saving.save_pair]
+claim never uses io.Folder.remove except [saving.save_pair]
 
 // No save follows one that failed.
-claim before save_pair(_) { save_pair never failed }
+claim before saving.save_pair(_) { saving.save_pair never failed }
 
 type Count = Int where it >= 1
 
@@ -81,13 +80,15 @@ fn run(options: Options) {
   }
 }
 
-// Saves the floor in `out`, or else prints it, and then gives any warning.
+// Saves the floor in `out` and reports it, or else prints it. Then it gives any warning.
 fn deliver(made: Floor, out: Path?) {
-  claim before io.print_error(_) { save returned _ or io.with_stdout returned _ }
+  claim before Console.print(_) { saving.save_pair returned _ }
+  claim before io.print_error(_) { saving.save returned _ or io.with_stdout returned _ }
   claim io.print_error.calls.size == Int(succeeds and report.warning(made) is not none)
 
   if out is some(folder) {
-    save(made, folder)
+    saving.save(made, folder)
+    Console.print(report.summary(made))
   } else {
     io.with_stdout(add => add(listing.render(made)))
   }
@@ -95,78 +96,8 @@ fn deliver(made: Floor, out: Path?) {
   if report.warning(made) is some(line) { io.print_error(line) }
 }
 
-fn save(made: Floor, out: Path) {
-  claim before Console.print(_) { save_pair returned _ }
-  claim io.Folder.open_to_edit.calls.size <= 1
-
-  name = made.name()
-  (text, svg) = (listing.render(made), picture.render(made))
-
-  // The save begins here, and stays in this folder even if another takes its name.
-  folder = io.Folder.open_to_edit(out)
-  lock = wait_for_turn(folder)
-  save_pair(folder, "{name}.txt", text, "{name}.svg", svg)
-  _ = take lock
-
-  Console.print(report.summary(made))
-}
-
-// Keeps out other runs, which may be saving the same seed with other options. Returns none on a
-// disk that has no locks, where a run that's alone can still save.
-fn wait_for_turn(folder: io.Folder) -> io.Lock? {
-  folder.lock() catch io.Error { reason: :unsupported, .. } { return none }
-}
-
-// Writes both new files in full. Only then does it remove the old picture, replace the text and add
-// the new picture, so that wherever this stops, the two never show different floors.
-fn save_pair(folder: io.Folder, text_file: Str, text: Str, svg_file: Str, svg: Str) {
-  // Neither old file is touched until both new ones are written in full.
-  claim before io.Folder.remove(_, removed) { removed == svg_file and are_written(text, svg) }
-  claim before PendingFile.commit(_) { are_written(text, svg) }
-
-  // No file gets its name until it's whole, or after a step has failed.
-  claim before PendingFile.commit(pending) {
-    write_in_full(pending) returned _
-      and io.Folder.remove returned _
-      and PendingFile.commit never failed
-  }
-
-  claim if succeeds {
-    with_uncommitted_file_in(path: text_file) returned _
-      and with_uncommitted_file_in(path: svg_file) returned _
-      and are_written(text, svg)
-      and after write_in_full(pending) returned _ { PendingFile.commit(pending) returned _ }
-  }
-
-  // If either file may not be replaced, this fails before either is touched.
-  options = SaveOptions { mode: 0o666 }
-  with_uncommitted_file_in(folder, svg_file, options, new_svg => {
-    with_uncommitted_file_in(folder, text_file, options, new_text => {
-      write_in_full(new_text, text) catch reason { fail folder.error(text_file, reason) }
-      write_in_full(new_svg, svg) catch reason { fail folder.error(svg_file, reason) }
-      folder.remove(svg_file)
-      new_text.commit()
-      new_svg.commit()
-    })
-  })
-}
-
-spec fn are_written(text: Str, svg: Str) -> Bool {
-  write_in_full(contents: text) returned _ and write_in_full(contents: svg) returned _
-}
-
-// This syncs the file too, since some disks only say then that they're full.
-fn write_in_full(pending: PendingFile, contents: Str) {
-  claim before OpenFile.sync(_) { OpenFile.write_at(at: 0, data: contents) returned _ }
-  claim if succeeds { OpenFile.sync returned _ }
-  claim never uses files except [OpenFile.write_at, OpenFile.sync]
-
-  pending.file.write_at(0, contents)
-  pending.file.sync()
-}
-
 pub fn main() -> u8 {
-  claim if result == 0 { save_pair never failed }
+  claim if result == 0 { saving.save_pair never failed }
 
   options = cli.read<Options>("depot") catch e { return cli.report(e) }
   run(options) catch e { return io.report(1, "depot: {e}") }

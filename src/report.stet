@@ -1,5 +1,4 @@
-// Words the lines that tell the user about a floor. Scripts read them, so their counts are plain
-// digits.
+// Writes the lines that report on a floor. Scripts read them, so their counts are plain digits.
 import ./floor { Floor }
 import ./racks
 
