@@ -92,66 +92,64 @@ test "if either file is read-only, neither is touched"
   expect io.read_text("a.txt") == "old text" and io.read_text("a.svg") == "old picture"
 }
 
-test "a disk that fills up halfway through a file is left with no part of it" with scenarios {
-  with_tool(() => {
-    at = each(0..4)
-    wanted = save_batch("", "wanted")
-    sizes = wanted.files.map(file => (file else "").size)
-    main_host().edit_disk(disk => { disk.free_bytes = sizes[..at].sum() + sizes[at] / 2 })
+// What has the name `floors` before a run.
+type Start = nothing | empty_folder | earlier_batch
 
-    expect_stop_at(at, run_command("{batch} --out floors"), wanted)
-    saved = at - at % 2
-    expect files_in("floors")[..saved] == wanted.files[..saved]
-    expect names_in("floors") == batch_files[..saved].sorted()
+// Whether a limit on room is on the whole disk, or on each file.
+type Limit = free_bytes | max_file_size
+
+fn sizes_of(files: [Text?]) -> List<Int> { files.map(file => (file else "").size) }
+
+// Returns the position of the first file that has no room, if any. A floor's old files only give
+// their room back once both of its new ones are written.
+fn first_without_room(limit: Limit, room: Int, sizes: [Int], old_sizes: [Int]) -> Int? {
+  List.filled_by(sizes.size, at => at).first_where(at => match limit {
+    :free_bytes => sizes[..at + 1].sum() - old_sizes[..at - at % 2].sum() > room
+    :max_file_size => sizes[at] > room
   })
 }
 
-test "a picture that doesn't fit on the disk leaves the earlier floor" with scenarios {
-  with_tool(() => {
-    (earlier, wanted) = (save_batch("--density 0", "floors"), save_batch("--capacity 1", "wanted"))
-    main_host().edit_disk(disk => { disk.free_bytes = 2 * (wanted.files[0] else "").size })
-
-    expect_stop_at(1, run_command("{batch} --capacity 1 --out floors"), wanted)
-    expect files_in("floors") == earlier.files
-  })
-}
-
-// Returns the name and contents of everything in the folder.
-fn contents_of(folder: Str) -> List<(Text, Text?)> {
-  names_in(folder).map(name => (name, read_file("{folder}/{name}")))
-}
-
-// Makes the folder `floors`, with nothing in it or with an earlier floor, and returns its contents.
-fn prepare_floors(has_floor: Bool) -> List<(Text, Text?)> {
-  main_host().run_function(() => io.make_folders("floors"))
-  if has_floor {
-    expect run_command("{small} --density 0 --out floors").exit_code == 0
+// Returns the amounts of room in which each file half fits and just fits, alone or after the ones
+// before it. There's also almost none, and plenty for a text but too little for its picture.
+fn rooms_to_try(sizes: [Int]) -> List<Int> {
+  var rooms: List<Int> = [1, 2 * sizes[0]]
+  for at, size in sizes {
+    rooms += [size / 2, size, sizes[..at].sum() + size / 2, sizes[..at].sum() + size]
   }
 
-  contents_of("floors")
+  Set.of(rooms).keys()
 }
 
-test "however little room there is, a floor is saved in full or the folder is as it was"
-    with scenarios {
+test "however little room there is, each floor is saved in full or left as it was" with scenarios {
   with_tool(() => {
-    before = prepare_floors(has_floor: each(false, true))
-    expect run_command("{small} --out wanted").exit_code == 0
-    sizes = files_in("wanted").map(file => (file else "").size)
-    (text_size, svg_size) = (sizes[0], sizes[1])
+    match each(Start.all) {
+      :nothing => {}
+      :empty_folder => main_host().run_function(() => io.make_folders("floors"))
+      :earlier_batch => { _ = save_batch("--density 0", "floors") }
+    }
 
-    // The limit is on the disk or on each file, and is at or just under each size that matters.
-    is_for_each_file = each(false, true)
-    needed = if is_for_each_file { max(text_size, svg_size) } else { text_size + svg_size }
-    room = each(1, text_size, svg_size / 2, svg_size, text_size + svg_size) - each(0, 1)
-    main_host().edit_disk(disk => if is_for_each_file {
-      disk.max_file_size = room
-    } else {
-      disk.free_bytes = room
+    (count, options) = each((1, ""), (2, ""), (2, "--capacity 1"))
+    (earlier, wanted) = (files_in("floors"), save_batch(options, "wanted"))
+    sizes = sizes_of(wanted.files[..2 * count])
+    (limit, room) = (each(Limit.all), each(rooms_to_try(sizes)) - each(0, 1))
+    main_host().edit_disk(disk => match limit {
+      :free_bytes => disk.free_bytes = room
+      :max_file_size => disk.max_file_size = room
     })
 
-    outcome = run_command("{small} --out floors")
-    expect outcome.exit_code == Int(room < needed)
-    expect contents_of("floors") == if room < needed { before } else { contents_of("wanted") }
+    outcome = run_command("{small} --count {count} {options} --out floors")
+    stop = first_without_room(limit, room, sizes, sizes_of(earlier))
+    if stop is some(at) {
+      expect_stop_at(at, outcome, wanted)
+    } else {
+      expect outcome == CommandResult { stdout: wanted.report[..count].join("") }
+    }
+
+    // No part of a file is left, even under a hidden name.
+    saved = stop.map(at => at - at % 2) else sizes.size
+    expect files_in("floors") == wanted.files[..saved] + earlier[saved..]
+    expect names_in("floors")
+      == batch_files.filter(name => read_file("floors/{name}") is not none).sorted()
   })
 }
 
