@@ -1,6 +1,7 @@
 // Checks the generator against the rules in SPEC.md, README.md and NOTES.md, by reading its floors'
 // text. The checks share no code with the generator.
 import ./listing
+import ./racks { Percent }
 import ./stations { TooFewAisles }
 import ./text_reader { Listed, ListedZone, Spot, around, read_back }
 

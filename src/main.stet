@@ -2,11 +2,12 @@
 import cli
 import file_changes { PendingFile, with_uncommitted_file_in }
 import io
-import ./floor { Floor, Recipe, Side, max_cells }
+import ./floor { Floor }
 import ./layout { Rows, Span }
 import ./listing
 import ./partition { Capacity }
 import ./racks { Percent }
+import ./recipe { Recipe, Side, max_cells }
 import ./report
 import ./saving
 

@@ -1,9 +1,10 @@
 import ./element_reader { parse }
-import ./floor { Recipe, TooFewBays, generate }
+import ./floor { generate }
 import ./layout { Rows }
 import ./listing
 import ./picture_reader { check_picture }
 import ./racks { Percent }
+import ./recipe { Recipe, TooFewBays }
 import ./stations { TooFewAisles }
 import ./text_reader { number_in }
 

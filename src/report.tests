@@ -1,9 +1,10 @@
 // The line for a saved floor, and the warning for one that's mostly sealed.
 import server/scenarios { CommandResult, read_file, run_command, write_file }
 import ./command { expect_prints, with_tool }
-import ./floor { Recipe, generate }
+import ./floor { generate }
 import ./listing
 import ./racks { Percent }
+import ./recipe { Recipe }
 import ./stations { TooFewAisles }
 import ./text_reader { read_back }
 
