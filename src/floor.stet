@@ -12,6 +12,10 @@ import ./racks { Tile, is_aisle }
 import ./recipe { Recipe, TooFewBays }
 import ./routes { can_reach, is_connected }
 import ./stations { Station }
+import ./zone_rules {
+  are_aisles_zoned, are_narrows_marked, are_pockets_sealed, are_stations_alone, are_stations_zoned,
+  are_zones_usable,
+}
 import ./zoning { Zone, Zoning }
 
 pub type Floor {
@@ -33,7 +37,7 @@ pub type Floor {
   claim every station in @stations {
     every cell in @cleared { can_reach(@tiles, station.cell, cell) }
   }
-  // These are about the zones as they're listed and drawn, and are defined below.
+  // These are about the zones as they're listed and drawn.
   claim are_aisles_zoned(@tiles, @zoning)
   claim are_zones_usable(@zoning, @recipe.capacity)
   claim are_stations_zoned(@stations, @zoning)
@@ -55,69 +59,6 @@ pub type Floor {
   claim every y, row in @tiles.rows {
     every x, tile in row { (@zoning.owner_of(Cell { x, y }) is none) == (tile == :rack) }
   }
-
-// True if every aisle cell is listed once, in exactly one zone, and no other cell is listed.
-spec fn are_aisles_zoned(tiles: Grid<Tile>, zoning: Zoning) -> Bool {
-  every cell: Cell {
-    zoning.zones.ids().sum(id => zoning.cells_of(id).count_of(cell)) == Int(is_aisle(tiles, cell))
-  }
-}
-
-// True if every zone has this capacity, is within it, and is connected.
-spec fn are_zones_usable(zoning: Zoning, capacity: Capacity) -> Bool {
-  every id in zoning.zones.ids() {
-    cells = zoning.cells_of(id)
-    zoning.zones.at(id).capacity == capacity and 1 <= cells.size <= capacity and is_connected(cells)
-  }
-}
-
-// True if each zone lists the stations that are on its cells, once each, and no others.
-spec fn are_stations_zoned(placed: [Station], zoning: Zoning) -> Bool {
-  every id in zoning.zones.ids() {
-    zoning.stations_of(id).all_distinct(station => station.cell) and every station: Station {
-      zoning.stations_of(id).has(station)
-        == (placed.has(station) and zoning.cells_of(id).has(station.cell))
-    }
-  }
-}
-
-// True if a zone that lists a station has no other cell.
-spec fn are_stations_alone(zoning: Zoning) -> Bool {
-  every id in zoning.zones.ids() {
-    every station in zoning.stations_of(id) { zoning.cells_of(id) == [station.cell] }
-  }
-}
-
-// True if a sealed zone has no cell that a station can reach, and any other zone can be reached
-// all over by every station. With no stations, none is sealed.
-spec fn are_pockets_sealed(tiles: Grid<Tile>, placed: [Station], zoning: Zoning) -> Bool {
-  every id in zoning.zones.ids() {
-    is_sealed = zoning.zones.at(id).is_sealed
-    not (is_sealed and placed.is_empty()) and every station in placed {
-      every cell in zoning.cells_of(id) { can_reach(tiles, station.cell, cell) != is_sealed }
-    }
-  }
-}
-
-// True if every cell is narrow just if its zone is marked so. Without rows, no zone is marked.
-spec fn are_narrows_marked(tiles: Grid<Tile>, rows: Rows?, zoning: Zoning) -> Bool {
-  every id in zoning.zones.ids() {
-    every cell in zoning.cells_of(id) {
-      zoning.zones.at(id).is_narrow == (rows is not none and is_single_file(tiles, cell))
-    }
-  }
-}
-
-// True if the cell has a rack or the outer wall both left and right, or both above and below.
-spec fn is_single_file(tiles: Grid<Tile>, cell: Cell) -> Bool {
-  if not tiles.has(cell) { return false }
-  (x, y) = (cell.x, cell.y)
-  left = x == 0 or tiles.rows[y][x - 1] == :rack
-  right = x == tiles.width - 1 or tiles.rows[y][x + 1] == :rack
-  above = y == 0 or tiles.rows[y - 1][x] == :rack
-  below = y == tiles.height - 1 or tiles.rows[y + 1][x] == :rack
-  left and right or above and below
-}
 
 // Returns what the floor's files and its reports call it.
 pub fn Floor.name(self) -> Text { "floor-{@recipe.seed}" }
