@@ -1,16 +1,16 @@
-// Generates a whole floor from a recipe.
-part lemmas/floor, lemmas/station_zones
+// A floor, with the rules that it always keeps. Only `generate` can make one.
+part lemmas/rows, lemmas/station_zones
 
 import idmap { Id }
 import ./access
 import ./grid { Cell, Grid, touches }
 import ./lanes
 import ./layout { Rows }
-import ./network { Network }
-import ./partition { Capacity, times_listed }
+import ./linking { are_fit_for_zones, are_zones_of, link_zones }
+import ./partition { Capacity }
 import ./racks { Tile, is_aisle }
 import ./recipe { Recipe, TooFewBays }
-import ./routes { can_reach, is_connected }
+import ./routes { can_reach }
 import ./stations { Station }
 import ./zone_rules {
   are_aisles_zoned, are_narrows_marked, are_pockets_sealed, are_stations_alone, are_stations_zoned,
@@ -134,11 +134,11 @@ pub fn generate(recipe: Recipe) -> Floor uses nothing {
   spec before = tiles
   opened = access.connect(edit tiles, placed.map(station => station.cell))
   areas = areas_for(recipe, tiles, placed)
-  zoning = zone(tiles, areas, recipe.capacity, recipe.rows, placed, opened.network)
+  zoning = link_zones(tiles, areas, recipe.capacity, recipe.rows, placed, opened.network)
   proof rows_need_no_passage(recipe.rows, before, placed)
   proof rows_stay_open(recipe.rows, before, tiles, placed, zoning, recipe.capacity)
   proof if recipe.has_station_zones {
-    lone_areas_are_lone_zones(zoning, areas, recipe.capacity, placed)
+    linking.lone_areas_are_lone_zones(zoning, areas, recipe.capacity, placed)
   }
 
   Floor { recipe, tiles, stations: placed, cleared: opened.cleared, zoning }
@@ -167,62 +167,4 @@ fn areas_for(recipe: Recipe, tiles: Grid<Tile>, placed: [Station]) -> List<List<
   if not recipe.has_station_zones { return areas }
 
   partition.isolate(tiles, areas, Set.of(placed.map(station => station.cell)))
-}
-
-// `served` is the aisles that the stations can reach.
-fn zone(
-  tiles: Grid<Tile>,
-  areas: [List<Cell>],
-  capacity: Capacity,
-  rows: Rows?,
-  placed: [Station],
-  served: Network,
-) -> Zoning {
-  proved require every station in placed { is_aisle(tiles, station.cell) }
-  proved require placed.all_distinct(station => station.cell)
-  proved require are_fit_for_zones(tiles, areas, capacity, rows)
-  proved require access.is_network_of(tiles, placed.map(station => station.cell), served.cells)
-  claim are_aisles_zoned(tiles, result) and are_zones_usable(result, capacity)
-  claim are_stations_zoned(placed, result) and are_pockets_sealed(tiles, placed, result)
-  claim are_narrows_marked(tiles, rows, result)
-  claim are_zones_of(result, areas, capacity)
-
-  var zoning = Zoning.new(tiles.width, tiles.height)
-  for at, area in areas {
-    invariant zoning.zones.size() == at
-    invariant every cell: Cell {
-      (zoning.owner_of(cell) is none) == (times_listed(areas[..at], cell) == 0)
-    }
-
-    invariant are_linked(zoning, areas, capacity)
-    invariant are_marked(zoning, areas, placed, served.cells)
-    invariant follow_first_cells(tiles, rows, zoning, areas)
-
-    proof partition.area_is_new(areas, at)
-    zoning.add_zone(
-      area,
-      capacity,
-      is_sealed: not placed.is_empty() and not served.has(area[0]),
-      is_narrow: partition.is_narrow(tiles, rows, area[0]),
-    )
-  }
-
-  for at, station in placed {
-    invariant zoning.stations.values == placed[..at]
-    invariant every cell: Cell {
-      (zoning.owner_of(cell) is none) == (times_listed(areas, cell) == 0)
-    }
-
-    invariant are_linked(zoning, areas, capacity)
-    invariant are_marked(zoning, areas, placed, served.cells)
-    invariant follow_first_cells(tiles, rows, zoning, areas)
-
-    zoning.add_station(station)
-  }
-
-  proof linked_zones_are_usable(zoning, areas, capacity)
-  proof marked_zones_are_pockets(tiles, zoning, areas, capacity, placed, served.cells)
-  proof no_zone_is_mixed(tiles, rows, zoning, areas, capacity)
-  proof listed_once(tiles, zoning)
-  zoning
 }

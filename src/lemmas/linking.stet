@@ -1,8 +1,8 @@
-// Carries what's proved of the split's areas and of the lanes over to the floor that has them.
-part of floor
+// Carries what's proved of the areas over to the zones that are made of them.
+part of linking
 
 // True if each aisle cell is in one area, and each area is small enough, connected and of one kind.
-spec fn are_fit_for_zones(
+pub spec fn are_fit_for_zones(
   tiles: Grid<Tile>,
   areas: [List<Cell>],
   capacity: Capacity,
@@ -17,7 +17,7 @@ spec fn are_fit_for_zones(
 }
 
 // True if each zone has the cells of the area with its number.
-spec fn are_linked(zoning: Zoning, areas: [List<Cell>], capacity: Capacity) -> Bool {
+pub spec fn are_linked(zoning: Zoning, areas: [List<Cell>], capacity: Capacity) -> Bool {
   every id: Id<Zone> {
     if zoning.zones.get(id) is some(zone) {
       zone.capacity == capacity and 1 <= zone.number <= areas.size and every cell: Cell {
@@ -28,7 +28,7 @@ spec fn are_linked(zoning: Zoning, areas: [List<Cell>], capacity: Capacity) -> B
 }
 
 // True if each area has a zone, too.
-spec fn are_zones_of(zoning: Zoning, areas: [List<Cell>], capacity: Capacity) -> Bool {
+pub spec fn are_zones_of(zoning: Zoning, areas: [List<Cell>], capacity: Capacity) -> Bool {
   are_linked(zoning, areas, capacity) and zoning.zones.size() == areas.size
 }
 
@@ -47,7 +47,7 @@ proof fn linked_zones_are_usable(zoning: Zoning, areas: [List<Cell>], capacity: 
   }
 }
 
-proof fn lone_areas_are_lone_zones(
+pub proof fn lone_areas_are_lone_zones(
   zoning: Zoning,
   areas: [List<Cell>],
   capacity: Capacity,
@@ -138,54 +138,4 @@ proof fn no_zone_is_mixed(
 
   require every cell: Cell { (zoning.owner_of(cell) is not none) == is_aisle(tiles, cell) }
   claim are_narrows_marked(tiles, rows, zoning)
-}
-
-// True if every rack and station is where one may stand.
-spec fn are_on_sites(rows: Rows?, tiles: Grid<Tile>, placed: [Station]) -> Bool {
-  (every station in placed {
-    is_aisle(tiles, station.cell) and layout.is_site(rows, station.cell, tiles.height)
-  })
-    and every cell: Cell {
-      if tiles.has(cell) and not is_aisle(tiles, cell) { layout.is_site(rows, cell, tiles.height) }
-    }
-}
-
-proof fn rows_need_no_passage(rows: Rows?, tiles: Grid<Tile>, placed: [Station]) {
-  require are_on_sites(rows, tiles, placed)
-  claim if rows is not none {
-    every station in placed { can_reach(tiles, placed[0].cell, station.cell) }
-  }
-
-  if rows is some(given) { lanes.clear_lanes_join_all(tiles, given, []) }
-}
-
-proof fn rows_stay_open(
-  rows: Rows?,
-  before: Grid<Tile>,
-  tiles: Grid<Tile>,
-  placed: [Station],
-  zoning: Zoning,
-  capacity: Capacity,
-) {
-  require are_on_sites(rows, before, placed),
-    tiles.width == before.width,
-    tiles.height == before.height
-  require every cell: Cell {
-    if is_aisle(before, cell) { is_aisle(tiles, cell) }
-  }
-
-  require are_zones_usable(zoning, capacity), are_pockets_sealed(tiles, placed, zoning)
-  require every cell: Cell { (zoning.owner_of(cell) is not none) == is_aisle(tiles, cell) }
-  claim if rows is some(given) {
-    parked = placed.map(station => station.cell)
-    lanes.are_clear(tiles, given, parked)
-      and lanes.is_all_served(tiles, parked)
-      and every id in zoning.zones.ids() { not zoning.zones.at(id).is_sealed }
-  }
-
-  if rows is some(given) {
-    parked = placed.map(station => station.cell)
-    lanes.clear_lanes_serve_all(tiles, given, parked)
-    lanes.clear_lanes_join_all(tiles, given, parked)
-  }
 }
