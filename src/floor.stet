@@ -6,7 +6,7 @@ import ./access
 import ./grid { Cell, Grid, touches }
 import ./lanes
 import ./layout { Rows }
-import ./linking { are_fit_for_zones, are_zones_of, link_zones }
+import ./linking { are_fit_for_zones, are_just_aisles_owned, are_zones_of, link_zones }
 import ./partition { Capacity }
 import ./racks { Tile, is_aisle }
 import ./recipe { Recipe, TooFewBays }

@@ -42,8 +42,8 @@ pub fn link_zones(
     }
 
     invariant are_linked(zoning, areas, capacity)
-    invariant are_marked(zoning, areas, placed, served.cells)
-    invariant follow_first_cells(tiles, rows, zoning, areas)
+    invariant are_sealed_marks_set(zoning, areas, placed, served.cells)
+    invariant are_narrow_marks_set(zoning, areas, tiles, rows)
 
     proof partition.area_is_new(areas, at)
     zoning.add_zone(
@@ -61,8 +61,8 @@ pub fn link_zones(
     }
 
     invariant are_linked(zoning, areas, capacity)
-    invariant are_marked(zoning, areas, placed, served.cells)
-    invariant follow_first_cells(tiles, rows, zoning, areas)
+    invariant are_sealed_marks_set(zoning, areas, placed, served.cells)
+    invariant are_narrow_marks_set(zoning, areas, tiles, rows)
 
     zoning.add_station(station)
   }

@@ -17,7 +17,7 @@ pub spec fn are_fit_for_zones(
 }
 
 // True if each zone has the cells of the area with its number.
-pub spec fn are_linked(zoning: Zoning, areas: [List<Cell>], capacity: Capacity) -> Bool {
+spec fn are_linked(zoning: Zoning, areas: [List<Cell>], capacity: Capacity) -> Bool {
   every id: Id<Zone> {
     if zoning.zones.get(id) is some(zone) {
       zone.capacity == capacity and 1 <= zone.number <= areas.size and every cell: Cell {
@@ -67,18 +67,32 @@ pub proof fn lone_areas_are_lone_zones(
   }
 }
 
+// True if every aisle cell has a zone, and no other cell does.
+pub spec fn are_just_aisles_owned(tiles: Grid<Tile>, zoning: Zoning) -> Bool {
+  every cell: Cell { (zoning.owner_of(cell) is not none) == is_aisle(tiles, cell) }
+}
+
 proof fn listed_once(tiles: Grid<Tile>, zoning: Zoning) {
-  require every cell: Cell { (zoning.owner_of(cell) is not none) == is_aisle(tiles, cell) }
+  require are_just_aisles_owned(tiles, zoning)
   claim are_aisles_zoned(tiles, zoning)
 }
 
+// Returns the first cell of the area that a zone was made of, which decides the zone's marks.
+spec fn first_cell(areas: [List<Cell>], zone: Zone) -> Cell? {
+  if areas.get(zone.number - 1) is some(area) and area.size > 0 { area[0] } else { none }
+}
+
 // True if each zone's sealed mark is right for the first cell of its area.
-spec fn are_marked(zoning: Zoning, areas: [List<Cell>], placed: [Station], served: [Cell]) -> Bool {
+spec fn are_sealed_marks_set(
+  zoning: Zoning,
+  areas: [List<Cell>],
+  placed: [Station],
+  served: [Cell],
+) -> Bool {
   every id: Id<Zone> {
     if zoning.zones.get(id) is some(zone) {
-      areas.get(zone.number - 1) is some(area)
-        and area.size > 0
-        and zone.is_sealed == (not placed.is_empty() and not served.has(area[0]))
+      first_cell(areas, zone) is some(cell)
+        and zone.is_sealed == (not placed.is_empty() and not served.has(cell))
     }
   }
 }
@@ -91,10 +105,10 @@ proof fn marked_zones_are_pockets(
   placed: [Station],
   served: [Cell],
 ) {
-  require are_linked(zoning, areas, capacity), are_marked(zoning, areas, placed, served)
+  require are_linked(zoning, areas, capacity), are_sealed_marks_set(zoning, areas, placed, served)
   require access.is_network_of(tiles, placed.map(station => station.cell), served)
   require every area in areas { is_connected(area) }
-  require every cell: Cell { (zoning.owner_of(cell) is not none) == is_aisle(tiles, cell) }
+  require are_just_aisles_owned(tiles, zoning)
   claim are_pockets_sealed(tiles, placed, zoning)
 
   prove every id in zoning.zones.ids() {
@@ -107,17 +121,16 @@ proof fn marked_zones_are_pockets(
 }
 
 // True if each zone's narrow mark is right for the first cell of its area.
-spec fn follow_first_cells(
-  tiles: Grid<Tile>,
-  rows: Rows?,
+spec fn are_narrow_marks_set(
   zoning: Zoning,
   areas: [List<Cell>],
+  tiles: Grid<Tile>,
+  rows: Rows?,
 ) -> Bool {
   every id: Id<Zone> {
     if zoning.zones.get(id) is some(zone) {
-      areas.get(zone.number - 1) is some(area)
-        and area.size > 0
-        and zone.is_narrow == partition.is_narrow(tiles, rows, area[0])
+      first_cell(areas, zone) is some(cell)
+        and zone.is_narrow == partition.is_narrow(tiles, rows, cell)
     }
   }
 }
@@ -129,13 +142,13 @@ proof fn no_zone_is_mixed(
   areas: [List<Cell>],
   capacity: Capacity,
 ) {
-  require are_linked(zoning, areas, capacity), follow_first_cells(tiles, rows, zoning, areas)
+  require are_linked(zoning, areas, capacity), are_narrow_marks_set(zoning, areas, tiles, rows)
   require every area in areas {
     every cell in area {
       partition.is_narrow(tiles, rows, cell) == partition.is_narrow(tiles, rows, area[0])
     }
   }
 
-  require every cell: Cell { (zoning.owner_of(cell) is not none) == is_aisle(tiles, cell) }
+  require are_just_aisles_owned(tiles, zoning)
   claim are_narrows_marked(tiles, rows, zoning)
 }

@@ -36,7 +36,7 @@ proof fn rows_stay_open(
   }
 
   require are_zones_usable(zoning, capacity), are_pockets_sealed(tiles, placed, zoning)
-  require every cell: Cell { (zoning.owner_of(cell) is not none) == is_aisle(tiles, cell) }
+  require are_just_aisles_owned(tiles, zoning)
   claim if rows is some(given) {
     parked = placed.map(station => station.cell)
     lanes.are_clear(tiles, given, parked)
