@@ -22,6 +22,12 @@ fn is_blocked(tiles: Grid<Tile>, x: Int, y: Int) -> Bool {
   not (0 <= x < tiles.width and 0 <= y < tiles.height and is_aisle(tiles, Cell { x, y }))
 }
 
+// A cell is free while it's waiting for an area to take it.
+fn is_free(free: Grid<Bool>, cell: Cell) -> Bool { free.has(cell) and free.at(cell) }
+
+// Returns a grid of the floor's size, in which no cell is free.
+fn none_free(tiles: Grid<Tile>) -> Grid<Bool> { Grid.filled(tiles.width, tiles.height, false) }
+
 // Returns the areas in the reading order of their first cells. An area's cells are all narrow, or
 // none is.
 pub fn split(tiles: Grid<Tile>, capacity: Capacity, rows: Rows? = none) -> List<List<Cell>> {
@@ -33,37 +39,34 @@ pub fn split(tiles: Grid<Tile>, capacity: Capacity, rows: Rows? = none) -> List<
     }
   }
 
-  // Each of these grids has one kind of aisle, and racks everywhere else. A cell that an area has
-  // taken becomes a rack too, so the aisles left are the free ones.
-  var wide = copy tiles, narrow = Grid.filled(tiles.width, tiles.height, Tile.rack)
+  // The free cells are kept apart by kind, so that an area only grows into its own.
+  var wide = none_free(tiles), narrow = none_free(tiles)
   aisles = racks.aisles(tiles)
   for at, cell in aisles {
     invariant every other: Cell {
-      is_aisle(narrow, other) == (aisles[..at].has(other) and is_narrow(tiles, rows, other))
-        and is_aisle(wide, other) == (is_aisle(tiles, other) and not is_aisle(narrow, other))
+      is_free(narrow, other) == (aisles[..at].has(other) and is_narrow(tiles, rows, other))
+        and is_free(wide, other) == (aisles[..at].has(other) and not is_narrow(tiles, rows, other))
     }
 
-    if not is_narrow(tiles, rows, cell) { continue }
-    wide.set(cell, :rack)
-    narrow.set(cell, :aisle)
+    if is_narrow(tiles, rows, cell) { narrow.set(cell, true) } else { wide.set(cell, true) }
   }
 
   var areas = List<List<Cell>>()
   for at, start in aisles {
     // Each aisle cell is either still free or in one area.
     invariant every cell: Cell {
-      times_listed(areas, cell) + Int(is_aisle(wide, cell)) + Int(is_aisle(narrow, cell))
+      times_listed(areas, cell) + Int(is_free(wide, cell)) + Int(is_free(narrow, cell))
         == Int(is_aisle(tiles, cell))
     }
 
     invariant every cell: Cell {
-      not is_aisle(if is_narrow(tiles, rows, cell) { wide } else { narrow }, cell)
+      not is_free(if is_narrow(tiles, rows, cell) { wide } else { narrow }, cell)
     }
 
-    invariant every cell in aisles[..at] { not is_aisle(wide, cell) and not is_aisle(narrow, cell) }
+    invariant every cell in aisles[..at] { not is_free(wide, cell) and not is_free(narrow, cell) }
 
     edit free = if is_narrow(tiles, rows, start) { narrow } else { wide }
-    if not is_aisle(free, start) { continue }
+    if not is_free(free, start) { continue }
     area = grow(edit free, start, capacity)
     proof routes.grown_area_is_connected(area)
     areas.push(area)
@@ -120,7 +123,7 @@ pub fn isolate(tiles: Grid<Tile>, areas: [List<Cell>], stops: Set<Cell>) -> List
   claim every cell: Cell { times_listed(result, cell) == times_listed(areas, cell) }
   claim are_pieces_of(result, areas, stops)
 
-  var free = Grid.filled(tiles.width, tiles.height, Tile.rack), pieces = List<List<Cell>>()
+  var free = none_free(tiles), pieces = List<List<Cell>>()
   for at, area in areas {
     invariant every cell: Cell {
       times_listed(pieces, cell) == times_listed(areas[..at], cell)
@@ -140,20 +143,20 @@ pub fn isolate(tiles: Grid<Tile>, areas: [List<Cell>], stops: Set<Cell>) -> List
 }
 
 // Returns a piece for each stop in the area, and one for each connected part of the rest, since a
-// stop may have been the only way between two parts. `free` has no aisles before or after, and is
+// stop may have been the only way between two parts. No cell is free before or after, and `free` is
 // passed in so that it's only allocated once.
-fn carve(edit free: Grid<Tile>, area: [Cell], stops: Set<Cell>) -> List<List<Cell>> {
-  proved require area.all_distinct(cell => cell) and every cell: Cell { not is_aisle(free, cell) }
-  claim every cell: Cell { not is_aisle(free, cell) }
+fn carve(edit free: Grid<Bool>, area: [Cell], stops: Set<Cell>) -> List<List<Cell>> {
+  proved require area.all_distinct(cell => cell) and every cell: Cell { not is_free(free, cell) }
+  claim every cell: Cell { not is_free(free, cell) }
   claim every cell: Cell { times_listed(result, cell) == area.count_of(cell) }
   claim every piece in result { is_piece_of(piece, area, stops) }
 
   for at, cell in area {
     invariant every other: Cell {
-      is_aisle(free, other) == (area[..at].has(other) and not stops.has(other))
+      is_free(free, other) == (area[..at].has(other) and not stops.has(other))
     }
 
-    if not stops.has(cell) { free.set(cell, :aisle) }
+    if not stops.has(cell) { free.set(cell, true) }
   }
 
   var pieces = List<List<Cell>>()
@@ -161,12 +164,12 @@ fn carve(edit free: Grid<Tile>, area: [Cell], stops: Set<Cell>) -> List<List<Cel
   proof permutation_distinct(starts, area, cell => cell)
   for at, start in starts {
     invariant every cell: Cell {
-      times_listed(pieces, cell) + Int(is_aisle(free, cell))
+      times_listed(pieces, cell) + Int(is_free(free, cell))
         == Int(if stops.has(cell) { starts[..at].has(cell) } else { area.has(cell) })
     }
 
     invariant every cell: Cell {
-      if is_aisle(free, cell) {
+      if is_free(free, cell) {
         area.has(cell) and not stops.has(cell) and not starts[..at].has(cell)
       }
     }
@@ -174,15 +177,15 @@ fn carve(edit free: Grid<Tile>, area: [Cell], stops: Set<Cell>) -> List<List<Cel
     // A part is always taken whole.
     invariant every cell: Cell {
       every next in area {
-        if is_aisle(free, cell) and touches(cell, next) and not stops.has(next) {
-          is_aisle(free, next)
+        if is_free(free, cell) and touches(cell, next) and not stops.has(next) {
+          is_free(free, next)
         }
       }
     }
 
     invariant every piece in pieces { is_piece_of(piece, area, stops) }
 
-    if not stops.has(start) and not is_aisle(free, start) { continue }
+    if not stops.has(start) and not is_free(free, start) { continue }
     piece: List<Cell> = if stops.has(start) {
       [start]
     } else {
@@ -199,20 +202,20 @@ fn carve(edit free: Grid<Tile>, area: [Cell], stops: Set<Cell>) -> List<List<Cel
 }
 
 // Takes free cells around `start`, until the area is full or none is left beside it.
-fn grow(edit free: Grid<Tile>, start: Cell, capacity: Capacity) -> List<Cell> {
-  proved require is_aisle(free, start)
+fn grow(edit free: Grid<Bool>, start: Cell, capacity: Capacity) -> List<Cell> {
+  proved require is_free(free, start)
   claim 1 <= result.size <= capacity and result[0] == start and is_grown(result)
   claim every cell: Cell {
-    result.count_of(cell) + Int(is_aisle(free, cell)) == Int(is_aisle(old free, cell))
+    result.count_of(cell) + Int(is_free(free, cell)) == Int(is_free(old free, cell))
   }
 
   claim result.size == capacity or every cell in result {
-    every next: Cell { not (touches(cell, next) and is_aisle(free, next)) }
+    every next: Cell { not (touches(cell, next) and is_free(free, next)) }
   }
 
   var area = List<Cell>(), candidates = Heap<Candidate>()
   area.push(start)
-  free.set(start, :rack)
+  free.set(start, false)
   offer_neighbors(edit candidates, free, start, start)
   while area.size < capacity and candidates.pop(is_better) is some(Candidate { cell, .. }) {
     // The area is a valid one after every step.
@@ -226,14 +229,14 @@ fn grow(edit free: Grid<Tile>, start: Cell, capacity: Capacity) -> List<Cell> {
     // Every free cell that touches the area is a candidate.
     invariant every member in area {
       every next: Cell {
-        if touches(member, next) and is_aisle(free, next) { is_offered(candidates, next) }
+        if touches(member, next) and is_free(free, next) { is_offered(candidates, next) }
       }
     }
 
     // A cell is offered again each time that a neighbor is taken, so it may have gone already.
-    if not is_aisle(free, cell) { continue }
+    if not is_free(free, cell) { continue }
     area.push(cell)
-    free.set(cell, :rack)
+    free.set(cell, false)
     offer_neighbors(edit candidates, free, cell, start)
   }
 
@@ -244,24 +247,24 @@ spec fn is_offered(candidates: Heap<Candidate>, cell: Cell) -> Bool {
   any candidate in candidates.items() { candidate.cell == cell }
 }
 
-fn offer_neighbors(edit candidates: Heap<Candidate>, free: Grid<Tile>, taken: Cell, start: Cell) {
+fn offer_neighbors(edit candidates: Heap<Candidate>, free: Grid<Bool>, taken: Cell, start: Cell) {
   claim every candidate in candidates.items() {
     (old candidates).items().has(candidate) or touches(taken, candidate.cell)
   }
 
   claim every candidate in (old candidates).items() { candidates.items().has(candidate) }
   claim every next: Cell {
-    if touches(taken, next) and is_aisle(free, next) { is_offered(candidates, next) }
+    if touches(taken, next) and is_free(free, next) { is_offered(candidates, next) }
   }
 
   neighbors = free.neighbors(taken)
   for at, cell in neighbors {
     invariant every next in neighbors[..at] {
-      is_offered(candidates, next) or not is_aisle(free, next)
+      is_offered(candidates, next) or not is_free(free, next)
     }
 
-    if not is_aisle(free, cell) { continue }
-    free_neighbors = free.neighbors(cell).count(next => is_aisle(free, next))
+    if not is_free(free, cell) { continue }
+    free_neighbors = free.neighbors(cell).count(next => is_free(free, next))
     distance = max((cell.x - start.x).abs(), (cell.y - start.y).abs())
     candidates.push(Candidate { cell, free_neighbors, distance }, is_better)
   }
