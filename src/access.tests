@@ -105,6 +105,6 @@ test "among scattered racks, each of many stations clears the fewest racks" (
 
 test "among blobs of racks, each of many stations clears the fewest racks" {
   seed: u64 = each(1, 2, 3)
-  tiles = racks.cluster(seed, 48, 32, each(65, 90))
-  check_passages(tiles, stations.place(seed, tiles, 8, 4).map(station => station.cell))
+  tiles = racks.cluster(seed, 48, 32, each(65, 90), rows: none)
+  check_passages(tiles, stations.place(seed, tiles, 8, 4, rows: none).map(station => station.cell))
 }

@@ -30,7 +30,7 @@ fn none_free(tiles: Grid<Tile>) -> Grid<Bool> { Grid.filled(tiles.width, tiles.h
 
 // Returns the areas in the reading order of their first cells. An area's cells are all narrow, or
 // none is.
-pub fn split(tiles: Grid<Tile>, capacity: Capacity, rows: Rows? = none) -> List<List<Cell>> {
+pub fn split(tiles: Grid<Tile>, capacity: Capacity, rows: Rows?) -> List<List<Cell>> {
   claim every cell: Cell { times_listed(result, cell) == Int(is_aisle(tiles, cell)) }
   claim every area in result { 1 <= area.size <= capacity and is_connected(area) }
   claim every area in result {

@@ -34,12 +34,14 @@ test "with rows, a narrow stretch doesn't take the junction at its end" {
 
 test "a capacity of 1 gives each cell its own area" { expect lettered("..|#.", 1) == "ab|#c" }
 
-test "a floor with no aisles has no areas" { expect split(tiles_of("##"), 3).is_empty() }
+test "a floor with no aisles has no areas" {
+  expect split(tiles_of("##"), 3, rows: none).is_empty()
+}
 
 fn width_of(area: [Cell]) -> Int { Set.of(area.map(cell => cell.x)).size }
 
 test "few areas are slivers or long strips" {
-  areas = split(racks.cluster(1, 100, 100, 40), 12)
+  areas = split(racks.cluster(1, 100, 100, 40, rows: none), 12, rows: none)
   expect areas.count(area => area.size <= 2) * 10 < areas.size
   expect areas.count(area => width_of(area) >= 8) * 15 < areas.size
 }
@@ -47,7 +49,7 @@ test "few areas are slivers or long strips" {
 // Like `lettered`, but then gives each S an area to itself.
 fn isolated(drawing: Str, capacity: Capacity) -> Text {
   (tiles, stops) = (tiles_of(drawing), Set.of(cells_marked(drawing, 'S')))
-  with_letters(drawing, isolate(tiles, split(tiles, capacity), stops))
+  with_letters(drawing, isolate(tiles, split(tiles, capacity, rows: none), stops))
 }
 
 test "an area keeps its other cells if there's a way round its stop" {

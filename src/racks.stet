@@ -52,13 +52,7 @@ pub fn highest_density(cells: Size, room: Size) -> Percent {
 
 // Puts racks on `density` percent of the cells. With rows they only go in bays, and the caller has
 // to check that there are enough.
-pub fn cluster(
-  seed: u64,
-  width: Size,
-  height: Size,
-  density: Percent,
-  rows: Rows? = none,
-) -> Grid<Tile> {
+pub fn cluster(seed: u64, width: Size, height: Size, density: Percent, rows: Rows?) -> Grid<Tile> {
   claim result.width == width and result.height == height
   claim every cell: Cell {
     if result.has(cell) and not is_aisle(result, cell) { layout.is_site(rows, cell, height) }

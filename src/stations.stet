@@ -29,7 +29,7 @@ pub fn place(
   tiles: Grid<Tile>,
   picking: Size,
   charging: Size,
-  rows: Rows? = none,
+  rows: Rows?,
 ) -> List<Station> {
   claim fails == (picking + charging > vacancies(tiles, rows).size)
   claim if succeeds { result.size == picking + charging }

@@ -5,7 +5,7 @@ fn spots(stations: [Station], kind: Kind) -> Set<Text> {
 }
 
 test "chargers go on the wall, and picking stations beside a rack" (seed: u64) {
-  stations = place(seed, tiles_of(".....|.....|..#..|.....|....."), 4, 3)
+  stations = place(seed, tiles_of(".....|.....|..#..|.....|....."), 4, 3, rows: none)
   expect spots(stations, :picking) == Set.of<Text>(["2,1", "1,2", "3,2", "2,3"])
   for station in stations[4..] { expect station.cell.x is 0 | 4 or station.cell.y is 0 | 4 }
 
@@ -15,18 +15,18 @@ test "chargers go on the wall, and picking stations beside a rack" (seed: u64) {
 test "picking stations aren't drawn to the wall as chargers are" {
   // Five cells are beside this rack, and two of them are on the wall.
   tiles = tiles_of("..#..|..#..|.....|.....")
-  chosen = Set.of(List.filled_by(100, seed => place(u64(seed), tiles, 1, 0)[0].cell))
+  chosen = Set.of(List.filled_by(100, seed => place(u64(seed), tiles, 1, 0, rows: none)[0].cell))
   expect chosen.size == 5
 }
 
 test "other aisle cells are used when the best ones run out" (seed: u64) {
-  stations = place(seed, tiles_of("#####|#...#|#...#|#...#|#####"), 7, 2)
+  stations = place(seed, tiles_of("#####|#...#|#...#|#...#|#####"), 7, 2, rows: none)
   expect spots(stations, :picking).union(spots(stations, :charging)).size == 9
 }
 
 test "stations that don't fit are refused" {
-  expect place(1, tiles_of("#.|.#"), 2, 1) fails TooFewAisles { aisles: 2 }
-  expect place(1, tiles_of("#"), 0, 0).is_empty()
+  expect place(1, tiles_of("#.|.#"), 2, 1, rows: none) fails TooFewAisles { aisles: 2 }
+  expect place(1, tiles_of("#"), 0, 0, rows: none).is_empty()
 }
 
 const long_rows = Rows { length: 9, lane_width: 1 }
