@@ -1,4 +1,4 @@
-// Clears racks until every station can reach the others.
+// Clears racks until every station can reach the others. A stop is a station's cell.
 part lemmas/access
 
 import ./grid { Cell, Grid, touches }

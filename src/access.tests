@@ -27,7 +27,6 @@ test "a later station joins an earlier one's passage" {
   expect cleared_in("S###S|#####|##S##") == "1,0 2,0 3,0 2,1"
 }
 
-// NOTES.md asks the owner about this.
 test "a rack stays cleared, even if a later passage makes a way round it" {
   var tiles = tiles_of("###.|.###|#.##")
   stops = [Cell { x: 0, y: 1 }, Cell { x: 3, y: 0 }, Cell { x: 1, y: 2 }]

@@ -1,4 +1,5 @@
-// Defines, for claims, where the lanes are, and shows that clear lanes lead everywhere.
+// Defines, for claims, where the lanes are, and shows that clear lanes lead everywhere. A stop is
+// a station's cell.
 import ./grid { Cell, Grid, touches }
 import ./layout { Rows }
 import ./racks { Tile, is_aisle }
@@ -20,35 +21,35 @@ pub proof fn sites_are_the_bays(rows: Rows, height: Size) {
   }
 }
 
-// True if a robot may be on this cell, while others are parked on those.
-spec fn is_open(tiles: Grid<Tile>, parked: [Cell], cell: Cell) -> Bool {
-  is_aisle(tiles, cell) and not parked.has(cell)
+// True if a robot may be on this cell, while another is parked on every stop.
+spec fn is_open(tiles: Grid<Tile>, stops: [Cell], cell: Cell) -> Bool {
+  is_aisle(tiles, cell) and not stops.has(cell)
 }
 
-// True if no lane has a rack or a parked robot on it.
-pub spec fn are_clear(tiles: Grid<Tile>, rows: Rows, parked: [Cell]) -> Bool {
+// True if no lane has a rack or a stop on it.
+pub spec fn are_clear(tiles: Grid<Tile>, rows: Rows, stops: [Cell]) -> Bool {
   every cell: Cell {
-    if tiles.has(cell) and is_lane(rows, tiles.height, cell) { is_open(tiles, parked, cell) }
+    if tiles.has(cell) and is_lane(rows, tiles.height, cell) { is_open(tiles, stops, cell) }
   }
 }
 
-// True if a robot can drive from any open cell to one beside any rack or parked robot.
-pub spec fn is_all_served(tiles: Grid<Tile>, parked: [Cell]) -> Bool {
+// True if a robot can drive from any open cell to one beside any rack or stop.
+pub spec fn is_all_served(tiles: Grid<Tile>, stops: [Cell]) -> Bool {
   every from: Cell {
     every target: Cell {
-      if is_open(tiles, parked, from) and tiles.has(target) and not is_open(tiles, parked, target) {
-        can_pull_up(tiles, parked, from, target)
+      if is_open(tiles, stops, from) and tiles.has(target) and not is_open(tiles, stops, target) {
+        can_pull_up(tiles, stops, from, target)
       }
     }
   }
 }
 
-spec fn can_pull_up(tiles: Grid<Tile>, parked: [Cell], from: Cell, target: Cell) -> Bool {
+spec fn can_pull_up(tiles: Grid<Tile>, stops: [Cell], from: Cell, target: Cell) -> Bool {
   any route: Route {
     route.cells.last() is some(end)
       and touches(end, target)
       and leads(route.cells, from, end)
-      and every cell in route.cells { is_open(tiles, parked, cell) }
+      and every cell in route.cells { is_open(tiles, stops, cell) }
   }
 }
 
@@ -101,26 +102,26 @@ spec fn lane_route(tiles: Grid<Tile>, rows: Rows, from: Cell, to: Cell) -> [Cell
   if start == from { onward } else { [from] + onward }
 }
 
-pub proof fn clear_lanes_serve_all(tiles: Grid<Tile>, rows: Rows, parked: [Cell]) {
-  require are_clear(tiles, rows, parked)
-  claim is_all_served(tiles, parked)
+pub proof fn clear_lanes_serve_all(tiles: Grid<Tile>, rows: Rows, stops: [Cell]) {
+  require are_clear(tiles, rows, stops)
+  claim is_all_served(tiles, stops)
 
   prove every from: Cell {
     every target: Cell {
-      if is_open(tiles, parked, from) and tiles.has(target) and not is_open(tiles, parked, target) {
-        can_pull_up(tiles, parked, from, target)
+      if is_open(tiles, stops, from) and tiles.has(target) and not is_open(tiles, stops, target) {
+        can_pull_up(tiles, stops, from, target)
       }
     }
   } by {
     end = front(tiles, rows, target)
     route = Route { cells: lane_route(tiles, rows, from, end) }
     prove route.cells.last() == end and touches(end, target)
-    prove every cell in route.cells { is_open(tiles, parked, cell) }
+    prove every cell in route.cells { is_open(tiles, stops, cell) }
   }
 }
 
-pub proof fn clear_lanes_join_all(tiles: Grid<Tile>, rows: Rows, parked: [Cell]) {
-  require are_clear(tiles, rows, parked)
+pub proof fn clear_lanes_join_all(tiles: Grid<Tile>, rows: Rows, stops: [Cell]) {
+  require are_clear(tiles, rows, stops)
   claim every from: Cell {
     every to: Cell {
       if is_aisle(tiles, from) and is_aisle(tiles, to) { can_reach(tiles, from, to) }

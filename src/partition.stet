@@ -1,4 +1,4 @@
-// Splits the aisles into small connected areas, one for each zone.
+// Splits the aisles into small connected areas, one for each zone. A stop is a station's cell.
 import ./grid { Cell, Grid, touches }
 import ./layout { Rows }
 import ./racks { Tile, is_aisle }

@@ -9,7 +9,8 @@ pub table Kind | letter: Str {
   charging     | "C"
 }
 
-// The stations of each kind are numbered from 1.
+// The stations of each kind are numbered from 1. A station's cell is called a stop, in the modules
+// that need to know where the stations are and nothing else about them.
 pub data Station { kind: Kind, number: Int, cell: Cell }
 
 pub fn Station.name(self) -> Text { "{@kind.letter}{@number}" }
@@ -42,13 +43,13 @@ pub fn place(
 
   claim if succeeds { result.all_distinct(station => station.cell) }
 
-  aisles = vacancies(tiles, rows)
-  if picking + charging > aisles.size { fail TooFewAisles { aisles: aisles.size } }
+  vacant = vacancies(tiles, rows)
+  if picking + charging > vacant.size { fail TooFewAisles { aisles: vacant.size } }
 
   var rng = random.new(seed)
-  wall_first = ranked(edit rng, aisles, cell => tiles.is_on_edge(cell))
+  wall_first = ranked(edit rng, vacant, cell => tiles.is_on_edge(cell))
   racks_first = ranked(edit rng, wall_first[charging..], cell => is_beside_rack(tiles, cell))
-  proof permutation_distinct(wall_first, aisles, cell => cell)
+  proof permutation_distinct(wall_first, vacant, cell => cell)
   proof permutation_distinct(racks_first, wall_first[charging..], cell => cell)
   prove every cell in racks_first { not wall_first[..charging].has(cell) }
   numbered(:picking, racks_first[..picking]) + numbered(:charging, wall_first[..charging])

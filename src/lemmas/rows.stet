@@ -38,15 +38,15 @@ proof fn rows_stay_open(
   require are_zones_usable(zoning, capacity), are_pockets_sealed(tiles, placed, zoning)
   require are_just_aisles_owned(tiles, zoning)
   claim if rows is some(given) {
-    parked = placed.map(station => station.cell)
-    lanes.are_clear(tiles, given, parked)
-      and lanes.is_all_served(tiles, parked)
+    stops = placed.map(station => station.cell)
+    lanes.are_clear(tiles, given, stops)
+      and lanes.is_all_served(tiles, stops)
       and every id in zoning.zones.ids() { not zoning.zones.at(id).is_sealed }
   }
 
   if rows is some(given) {
-    parked = placed.map(station => station.cell)
-    lanes.clear_lanes_serve_all(tiles, given, parked)
-    lanes.clear_lanes_join_all(tiles, given, parked)
+    stops = placed.map(station => station.cell)
+    lanes.clear_lanes_serve_all(tiles, given, stops)
+    lanes.clear_lanes_join_all(tiles, given, stops)
   }
 }
