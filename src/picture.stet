@@ -3,6 +3,7 @@ import idmap { Id }
 import markup
 import ./floor { Floor }
 import ./grid { Cell }
+import ./palette { plain_fills, sealed_fill, striped_fills }
 import ./stations { Kind, Station }
 import ./zoning { Zone }
 
@@ -16,18 +17,6 @@ const caption_letter_width = 10  // on average, in a wide font
 
 // The styles, and the symbols for racks and stations, which are drawn for cells of 20 pixels.
 const definitions: Html = embed "definitions.svg"
-
-const zone_colors: List<Text> = [
-  "#d5e8f7", "#fcecc6", "#d9efd5", "#f8dcdf", "#e5ddf5", "#cdeeea", "#f3f4cb", "#fbdfc9",
-]
-
-// A narrow zone is striped with a deeper shade of the zone color at the same position.
-const stripe_colors: List<Text> = [
-  "#74b3e8", "#f0bd45", "#7fc972", "#ee8f9c", "#ad93e6", "#57c7b9", "#c5c947", "#f59d5c",
-]
-
-const narrow_fills = List.filled_by(stripe_colors.size, at => "url(#narrow-{at})")
-const sealed_color = "#cbd0d6"
 
 pub fn render(floor: Floor) -> Text uses nothing {
   recipe = floor.recipe
@@ -77,8 +66,8 @@ fn header(floor: Floor) -> Html {
     <text class="caption" y="30">{caption(floor)}</text>
     <g class="legend" transform="translate(0 44)">
     <rect width="20" height="20" fill="url(#rack)"/><text x="26" y="14">rack</text>
-    <rect x="80" width="20" height="20" fill="{zone_colors[0]}"/><text x="106" y="14">zone</text>
-    <rect x="160" width="20" height="20" fill="{sealed_color}"/><text x="186" y="14">sealed zone</text>
+    <rect x="80" width="20" height="20" fill="{plain_fills[0]}"/><text x="106" y="14">zone</text>
+    <rect x="160" width="20" height="20" fill="{sealed_fill}"/><text x="186" y="14">sealed zone</text>
     {cleared_mark(280, 0)}<text x="306" y="14">cleared rack</text>
     {station_mark(:picking, "P", 400, 0)}<text x="426" y="14">picking</text>
     {station_mark(:charging, "C", 500, 0)}<text x="526" y="14">charging</text>{narrow_entry(floor)}
@@ -90,21 +79,14 @@ fn header(floor: Floor) -> Html {
 fn narrow_entry(floor: Floor) -> Html {
   if floor.recipe.rows is none { return "" }
   """
-    <rect x="{legend_width}" width="20" height="20" fill="{narrow_fills[0]}"/><text x="{legend_width + 26}" y="14">narrow zone</text>
+    <rect x="{legend_width}" width="20" height="20" fill="{striped_fills[0]}"/><text x="{legend_width + 26}" y="14">narrow zone</text>
     """
 }
 
 // These aren't in definitions.svg, which every picture has, because only rows need them.
 fn stripe_patterns(floor: Floor) -> Html {
   if floor.recipe.rows is none { return "" }
-  "<defs>{List.filled_by(stripe_colors.size, at => stripe_pattern(at))}</defs>"
-}
-
-fn stripe_pattern(at: Int) -> Html {
-  """
-    <pattern id="narrow-{at}" width="7" height="7" patternUnits="userSpaceOnUse" patternTransform="rotate(45)"><rect width="7" height="7" fill="{zone_colors[at]}"/><rect width="3.5" height="7" fill="{stripe_colors[at]}"/></pattern>
-
-    """
+  palette.stripe_patterns()
 }
 
 // Returns a color for each zone, in order, which is striped if the zone is narrow. Zones that touch
@@ -118,10 +100,10 @@ fn choose_colors(floor: Floor) -> List<Str> {
 
     // Each zone starts one color further on, so that they're all used.
     zone = floor.zoning.zones.at(id)
-    palette = if zone.is_narrow { narrow_fills[..] } else { zone_colors[..] }
-    choices = List.filled_by(palette.size, turn => (index + turn) % palette.size)
-    choice = choices.first_where(choice => not taken.has(palette[choice])) else choices[0]
-    colors.push(if zone.is_sealed { sealed_color } else { palette[choice] })
+    fills = if zone.is_narrow { striped_fills[..] } else { plain_fills[..] }
+    choices = List.filled_by(fills.size, turn => (index + turn) % fills.size)
+    choice = choices.first_where(choice => not taken.has(fills[choice])) else choices[0]
+    colors.push(if zone.is_sealed { sealed_fill } else { fills[choice] })
   }
 
   colors

@@ -57,7 +57,7 @@ test "sealed zones are gray, and other zones that touch differ in color" {
   colors = choose_colors(made)
   for cell in made.tiles.cells() {
     zone = made.zoning.zone_at(cell) else continue
-    expect (colors[zone.number - 1] == sealed_color) == zone.is_sealed
+    expect (colors[zone.number - 1] == sealed_fill) == zone.is_sealed
     for other in made.tiles.neighbors(cell).filter_map(next => made.zoning.zone_at(next)) {
       expect other == zone or zone.is_sealed or colors[other.number - 1] != colors[zone.number - 1]
     }
