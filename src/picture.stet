@@ -11,18 +11,48 @@ import ./zoning { Zone }
 const cell_size = 20
 const margin = 20
 const header_height = 76
-const legend_width = 600
-const narrow_entry_width = 120   // added to the legend of a floor with rows
 const caption_letter_width = 10  // on average, in a wide font
+const legend_indent = 26         // from the start of an entry to its text
+const label_font_size = 9
+
+// At full size, this many characters of a label fit across a cell.
+const label_length = 3
 
 // The styles, and the symbols for racks and stations, which are drawn for cells of 20 pixels.
 const definitions: Html = embed "definitions.svg"
 
+// The legend's entries, from left to right. A width is in pixels, and includes the gap after the
+// text. `lead` is the white space before the entry in the file. It doesn't show, but a saved
+// picture has to keep its bytes.
+table Entry    | text: Str      | width: Int | lead: Str {
+  rack         | "rack"         | 80         | "\n"
+  zone         | "zone"         | 80         | "\n"
+  sealed_zone  | "sealed zone"  | 120        | "\n"
+  cleared_rack | "cleared rack" | 120        | "\n"
+  picking      | "picking"      | 100        | "\n"
+  charging     | "charging"     | 100        | "\n"
+  narrow_zone  | "narrow zone"  | 120        | ""
+}
+
+// The legend's entries, and the patterns that they need beyond those in definitions.svg.
+data Legend { entries: List<Entry>, patterns: Html }
+
+// Only a floor with rows has narrow zones, and so stripes.
+fn legend_for(floor: Floor) -> Legend {
+  if floor.recipe.rows is none {
+    Legend { entries: Entry.all.filter(entry => entry != :narrow_zone), patterns: "" }
+  } else {
+    Legend { entries: Entry.all, patterns: palette.stripe_patterns() }
+  }
+}
+
+fn width_of(entries: [Entry]) -> Int { entries.sum(entry => entry.width) }
+
 pub fn render(floor: Floor) -> Text uses nothing {
   recipe = floor.recipe
   (map_width, map_height) = (recipe.width * cell_size, recipe.height * cell_size)
-  legend_end = legend_width + if recipe.rows is none { 0 } else { narrow_entry_width }
-  header_width = max(legend_end, caption(floor).char_count() * caption_letter_width)
+  legend = legend_for(floor)
+  header_width = max(width_of(legend.entries), caption(floor).char_count() * caption_letter_width)
   width = max(map_width, header_width) + 2 * margin
   height = header_height + map_height + margin
   zones = floor.zoning.zones.ids()
@@ -30,8 +60,8 @@ pub fn render(floor: Floor) -> Text uses nothing {
   picture: Html = """
     <svg xmlns="http://www.w3.org/2000/svg" width="{width}" height="{height}" viewBox="0 0 {width} {height}">
     <title>Depot floor {recipe.seed}</title>
-    {definitions}{stripe_patterns(floor)}<rect width="{width}" height="{height}" fill="#fff"/>
-    {header(floor)}
+    {definitions}{legend.patterns}<rect width="{width}" height="{height}" fill="#fff"/>
+    {header(floor, legend.entries)}
     <g transform="translate({margin} {header_height})">
     <rect width="{map_width}" height="{map_height}" fill="url(#rack)"/>
     {zones.map(id => zone_shape(floor, id, colors[floor.zoning.zones.position_of(id)]))}
@@ -60,33 +90,44 @@ fn caption(floor: Floor) -> Text {
 }
 
 // Returns the caption and the legend.
-fn header(floor: Floor) -> Html {
+fn header(floor: Floor, entries: [Entry]) -> Html {
+  drawn = List.filled_by(entries.size, at => legend_entry(entries[at], width_of(entries[..at])))
   """
     <g transform="translate({margin} 0)">
     <text class="caption" y="30">{caption(floor)}</text>
-    <g class="legend" transform="translate(0 44)">
-    <rect width="20" height="20" fill="url(#rack)"/><text x="26" y="14">rack</text>
-    <rect x="80" width="20" height="20" fill="{plain_fills[0]}"/><text x="106" y="14">zone</text>
-    <rect x="160" width="20" height="20" fill="{sealed_fill}"/><text x="186" y="14">sealed zone</text>
-    {cleared_mark(280, 0)}<text x="306" y="14">cleared rack</text>
-    {station_mark(:picking, "P", 400, 0)}<text x="426" y="14">picking</text>
-    {station_mark(:charging, "C", 500, 0)}<text x="526" y="14">charging</text>{narrow_entry(floor)}
+    <g class="legend" transform="translate(0 44)">{drawn}
     </g>
     </g>
     """
 }
 
-fn narrow_entry(floor: Floor) -> Html {
-  if floor.recipe.rows is none { return "" }
+fn legend_entry(entry: Entry, x: Int) -> Html {
+  symbol = match entry {
+    :rack => swatch("url(#rack)", x)
+    :zone => swatch(plain_fills[0], x)
+    :sealed_zone => swatch(sealed_fill, x)
+    :cleared_rack => cleared_mark(x, 0)
+    :picking => station_mark(:picking, "P", x, 0)
+    :charging => station_mark(:charging, "C", x, 0)
+    :narrow_zone => swatch(striped_fills[0], x)
+  }
+
   """
-    <rect x="{legend_width}" width="20" height="20" fill="{striped_fills[0]}"/><text x="{legend_width + 26}" y="14">narrow zone</text>
+    {entry.lead}{symbol}<text x="{x + legend_indent}" y="14">{entry.text}</text>
     """
 }
 
-// These aren't in definitions.svg, which every picture has, because only rows need them.
-fn stripe_patterns(floor: Floor) -> Html {
-  if floor.recipe.rows is none { return "" }
-  palette.stripe_patterns()
+// Returns a square of the legend. Its x is left out if it's 0, which is SVG's default.
+fn swatch(fill: Str, x: Int) -> Html {
+  if x == 0 {
+    """
+      <rect width="{cell_size}" height="{cell_size}" fill="{fill}"/>
+      """
+  } else {
+    """
+      <rect x="{x}" width="{cell_size}" height="{cell_size}" fill="{fill}"/>
+      """
+  }
 }
 
 // Returns a color for each zone, in order, which is striped if the zone is narrow. Zones that touch
@@ -163,10 +204,12 @@ fn station_mark(kind: Kind, name: Str, x: Int, y: Int) -> Html {
   "{shape}{label("station", name, x, y)}"
 }
 
-// Centers text in the cell whose top left corner is given, and shrinks it if it's long.
+// Centers text in the cell whose top left corner is given. Longer text is shrunk in proportion, so
+// that it stays inside the cell.
 fn label(class: Str, text: Str, x: Int, y: Int) -> Html {
+  font_size = min(label_font_size, label_font_size * label_length / text.size)
   """
-    <text class="{class}" x="{x + cell_size / 2}" y="{y + cell_size / 2}" font-size="{min(9, 27 / text.size)}">{text}</text>
+    <text class="{class}" x="{x + cell_size / 2}" y="{y + cell_size / 2}" font-size="{font_size}">{text}</text>
 
     """
 }
