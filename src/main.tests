@@ -1,7 +1,7 @@
 // The command's options, its batches and what it refuses.
 import server/scenarios { CommandResult, main_host, read_file, run_command, write_file }
 import ./command { expect_prints, with_tool }
-import ./picture_reader { check_picture }
+import ./picture_checks { check_picture }
 
 test "station zones don't change what's refused" with scenarios {
   with_tool(() => {

@@ -8,7 +8,7 @@ import sim
 import system { FakeDisk }
 import tasks
 import ./command { with_tool }
-import ./picture_reader { check_picture }
+import ./picture_checks { check_picture }
 
 // Most of these tests save this batch over an earlier one with other options.
 const small = "--width 5 --height 4 --picking 1 --charging 1"

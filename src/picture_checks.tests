@@ -1,5 +1,4 @@
-// Parses a picture as XML, and checks that it shows the floor that a text lists. It shares no code
-// with the generator.
+// Checks that a picture shows the floor that a text lists. It shares no code with the generator.
 import ./element_reader { Element, parse }
 import ./text_reader { Listed, ListedZone, Spot, around, number_in, read_back }
 
