@@ -82,14 +82,14 @@ fn check_passages(tiles: Grid<Tile>, stops: [Cell]) {
   }
 }
 
-type Small = Int where 1 <= it <= 14
+type OneTo14 = Int where 1 <= it <= 14
 
 test "among scattered racks, each of many stations clears the fewest racks" (
   seed: u64,
-  width: Small,
-  height: Small,
+  width: OneTo14,
+  height: OneTo14,
   density: Percent,
-  count: Small,
+  count: OneTo14,
 ) {
   var rng = random.new(seed), tiles = Grid.filled(width, height, Tile.aisle)
   for cell in tiles.cells() {

@@ -213,17 +213,17 @@ fn check(recipe: Recipe) -> Listed {
   listed
 }
 
-type Small = Int where 1 <= it <= 24
-type Few = Int where 0 <= it <= 8
+type OneTo24 = Int where 1 <= it <= 24
+type ZeroTo8 = Int where 0 <= it <= 8
 
 test "any floor keeps the rules, unless its stations don't fit" (
   seed: u64,
-  width: Small,
-  height: Small,
+  width: OneTo24,
+  height: OneTo24,
   density: Percent,
-  capacity: Small,
-  picking: Few,
-  charging: Few,
+  capacity: OneTo24,
+  picking: ZeroTo8,
+  charging: ZeroTo8,
 ) {
   recipe = Recipe { seed, width, height, density, capacity, picking, charging }
   _ = check(recipe) catch TooFewAisles { aisles } {
@@ -233,18 +233,18 @@ test "any floor keeps the rules, unless its stations don't fit" (
   }
 }
 
-type Short = Int where 1 <= it <= 5
+type OneTo5 = Int where 1 <= it <= 5
 
 test "any floor with rows keeps the rules, or is refused with the highest density that fits" (
   seed: u64,
-  width: Small,
-  height: Small,
+  width: OneTo24,
+  height: OneTo24,
   density: Percent,
-  capacity: Small,
-  picking: Few,
-  charging: Few,
-  length: Small,
-  lane_width: Short,
+  capacity: OneTo24,
+  picking: ZeroTo8,
+  charging: ZeroTo8,
+  length: OneTo24,
+  lane_width: OneTo5,
 ) {
   rows = Rows { length, lane_width }
   recipe = Recipe { seed, width, height, density, capacity, picking, charging, rows }

@@ -60,17 +60,17 @@ fn check_with_station_zones(recipe: Recipe) {
   check_drawn(made)
 }
 
-type Small = Int where 1 <= it <= 16
-type Few = Int where 0 <= it <= 12
+type OneTo16 = Int where 1 <= it <= 16
+type ZeroTo12 = Int where 0 <= it <= 12
 
 test "any picture is well formed, and shows the floor that its text lists" (
   seed: u64,
-  width: Small,
-  height: Small,
+  width: OneTo16,
+  height: OneTo16,
   density: Percent,
-  capacity: Small,
-  picking: Few,
-  charging: Few,
+  capacity: OneTo16,
+  picking: ZeroTo12,
+  charging: ZeroTo12,
 ) {
   recipe = Recipe { seed, width, height, density, capacity, picking, charging }
   made = generate(recipe) catch TooFewAisles { .. } { return }
@@ -78,17 +78,17 @@ test "any picture is well formed, and shows the floor that its text lists" (
   check_with_station_zones(recipe)
 }
 
-type Short = Int where 1 <= it <= 3
+type OneTo3 = Int where 1 <= it <= 3
 
 test "any picture with rows shows the floor that its text lists, with narrow zones striped" (
   seed: u64,
-  width: Small,
-  height: Small,
+  width: OneTo16,
+  height: OneTo16,
   density: Percent,
-  capacity: Small,
-  picking: Short,
-  length: Small,
-  lane_width: Short,
+  capacity: OneTo16,
+  picking: OneTo3,
+  length: OneTo16,
+  lane_width: OneTo3,
 ) {
   rows = Rows { length, lane_width }
   recipe = Recipe { seed, width, height, density, capacity, picking, charging: 1, rows }

@@ -1,11 +1,11 @@
-type Small = Int where 1 <= it <= 30
+type OneTo30 = Int where 1 <= it <= 30
 
 fn rack_count(tiles: Grid<Tile>) -> Int { tiles.rows.sum(row => row.count(tile => tile == :rack)) }
 
 test "the density is met to the nearest cell" (
   seed: u64,
-  width: Small,
-  height: Small,
+  width: OneTo30,
+  height: OneTo30,
   density: Percent,
 ) {
   racks = rack_count(cluster(seed, width, height, density, rows: none))

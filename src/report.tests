@@ -120,12 +120,12 @@ fn warning_for(text: Str) -> Text {
 }
 
 type Dense = Int where 40 <= it <= 90
-type Couple = Int where 0 <= it <= 2
+type ZeroTo2 = Int where 0 <= it <= 2
 
 test "a batch warns of just the floors that are over half sealed" (
   seed: u32,
   density: Dense,
-  picking: Couple,
+  picking: ZeroTo2,
   has_station_zones: Bool,
   is_saved: Bool,
 ) with scenarios {
