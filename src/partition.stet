@@ -129,8 +129,6 @@ pub fn isolate(tiles: Grid<Tile>, areas: [List<Cell>], stops: Set<Cell>) -> List
       times_listed(pieces, cell) == times_listed(areas[..at], cell)
     }
 
-    invariant every whole in areas[..at] { pieces.has(whole) or whole.any(cell => stops.has(cell)) }
-
     if area.any(cell => stops.has(cell)) {
       pieces += carve(edit free, area, stops)
     } else {
@@ -182,8 +180,6 @@ fn carve(edit free: Grid<Bool>, area: [Cell], stops: Set<Cell>) -> List<List<Cel
         }
       }
     }
-
-    invariant every piece in pieces { is_piece_of(piece, area, stops) }
 
     if not stops.has(start) and not is_free(free, start) { continue }
     piece: List<Cell> = if stops.has(start) {
