@@ -1,17 +1,30 @@
 # Synthetic Depot Floors
 
-`depot` generates warehouse floors for testing robot traffic control. It clusters racks in smooth
-blobs, puts picking and charging stations in the aisles, clears any racks that cut a station off,
-and splits the aisles into reservation zones. It can also stand the racks in rows, with lanes between.
+`depot` makes up warehouse floors, for teams who write traffic control for robots and need many
+realistic layouts to test it on. It clusters racks in smooth blobs, puts picking and charging stations
+in the aisles, and clears any racks that cut a station off. Then it splits the aisles into reservation
+zones, which robots claim one at a time. It gives each floor as text and as an SVG picture.
 
-## Running it
-Build it with `stet release -o out/depot`. Then:
+## Saving a batch of floors
+Build the program, and save three floors:
 
-    out/depot --seed 7 --out floors        # saves floors/floor-7.txt and floors/floor-7.svg
-    out/depot --count 100 --out floors     # saves the floors of seeds 1 to 100
-    out/depot --width 120 --height 80      # prints the text, and saves nothing
-    out/depot --row-length 8 --out floors  # stands the racks in rows
+    stet release -o out/depot
+    out/depot --count 3 --out floors
 
+The second command prints a line for each floor, with the racks that it cleared:
+
+    floor-1: 86 zones, 9 stations, 1 rack cleared at 30,29
+    floor-2: 84 zones, 9 stations, 1 rack cleared at 23,11
+    floor-3: 83 zones, 9 stations, 5 racks cleared at 26,4 27,4 27,5 37,27 38,27
+
+The folder `floors` now has `floor-1.txt` and `floor-1.svg`, and the same two files for seeds 2 and 3.
+Without `--out`, the program prints each floor's text and saves nothing.
+
+A file's name has only the seed, so saving replaces that seed's files whatever their options. Use
+another folder for other options. A batch that's stopped can leave hidden files in the folder, until
+those floors are saved again.
+
+## Options
 | Option | Default | Meaning |
 |-|-|-|
 | `--seed` | 1 | The same seed and options give the same floor |
@@ -23,36 +36,37 @@ Build it with `stet release -o out/depot`. Then:
 | `--lane-width` | 1 | How wide the lanes between rows are. It needs `--row-length` |
 | `--station-zones` | | Gives each station a zone to itself. See [Station zones](#station-zones) |
 | `--count` | 1 | How many floors, with seeds that go up from `--seed` |
-| `--out` | | The folder to save in. It prints a line for each floor, with the racks that it cleared |
+| `--out` | | The folder to save in, which is made if it's missing |
 
-A file's name has only the seed, so saving replaces that seed's files whatever their options. Use
-another folder for other options. A stopped batch can leave hidden files in the folder, until those
-floors are saved again.
-
-It exits with 2 for a wrong option, and with 1 if the racks and stations don't fit or a save fails.
-If standard output can't be written, it exits with 1, or under `--out` saves the rest of the batch and
-exits with 101. A closed pipe, as after `| head`, ends it with 141, and may cut a batch short.
+Changing `--charging` can move the picking stations too, so keep it fixed when you compare floors.
 
 Saving a floor of 1,000 by 1,000 takes about a second and 200 MB, or up to 1.3 GB with `--capacity 1`.
-Rows make more zones, so that's 270 MB with rows of 8, and 700 MB with rows of 1.
-A zone is one path in the SVG, so one of some 400,000 cells is more than libxml2 reads by default.
+Rows make more zones, so that's 270 MB with rows of 8, and 700 MB with rows of 1. A zone is one path
+in the SVG, so one of some 400,000 cells is more than libxml2 reads by default.
 
 ## What it reports
-With `--out`, each floor gets a line on standard output once it's saved:
+With `--out`, each floor gets a line of this form on standard output once it's saved:
 
     floor-SEED: N zones, N stations, N racks cleared at X,Y X,Y …
-    floor-1: 1176 zones, 9 stations, 4 racks cleared at 0,112 0,113 137,132 137,133
 
-Every count is plain digits. A count of 1 has `zone`, `station` or `rack`, and if no rack was
-cleared, the line ends at `cleared`.
+A count of 1 has `zone`, `station` or `rack`, and if no rack was cleared, the line ends at `cleared`.
 
-If more than half of a floor's aisle cells are in sealed zones, which no station can reach, it gets a
-line on standard error once it's printed or saved. The batch goes on, with the same exit code.
+A zone is sealed if it's in a pocket that no station can reach. If more than half of a floor's aisle
+cells are in sealed zones, the floor gets this line on standard error once it's printed or saved:
 
     depot: warning: floor-SEED has N of N aisle cells sealed
-    depot: warning: floor-3 has 2617 of 2880 aisle cells sealed
 
-Stations and cleared racks count as aisle cells, and these counts are plain digits too.
+The batch goes on, with the same exit code. Stations and cleared racks count as aisle cells. In both
+lines, every count is plain digits, as in `1176 zones`.
+
+| Exit code | Meaning |
+|-|-|
+| 0 | Every floor was printed or saved |
+| 1 | The racks and stations don't fit, a save failed, or a floor's text couldn't be printed |
+| 2 | An option is wrong |
+| 101 | With `--out`, standard output couldn't be written, though the rest of the batch was saved. A bug that's caught at run time also gives this code |
+| 102 | The program ran out of memory |
+| 141 | A pipe was closed, as after `\| head`, which may have cut the batch short |
 
 ## The text
 `out/depot --seed 3 --width 16 --height 6 --density 55 --picking 1 --charging 1` prints:
@@ -80,7 +94,7 @@ Stations and cleared racks count as aisle cells, and these counts are plain digi
 
 In a row, `#` is a rack, `.` an aisle, `+` a rack that was cleared, and `P` and `C` are stations. All
 but `#` count as aisle cells. A cell is `x,y`, from `0,0` at the top left, and robots don't move
-diagonally. A zone's line ends with `sealed` if it's in a pocket that no station can reach.
+diagonally. A sealed zone's line ends with `sealed`.
 
 ## Rows
 With `--row-length N` and `--lane-width W`, the lines repeat from the top: one of bays, W of lane, one
@@ -123,80 +137,82 @@ station can add several. Nothing is regrown or merged, and all the zones are num
 In the picture, a station's zone has a border, but shows the station's name and not its own number.
 
 ## What's proved
-For every choice of options, these hold of the floor that's handed over to be listed and drawn:
+The compiler proves these rules for every choice of options. The rules about a floor hold of the one
+in memory, which is what's handed over to be listed and drawn.
+
+**Zones**
 - Every aisle cell is in exactly one zone, once, and no rack is in any.
 - Each zone is connected, has the capacity that was asked for, and has from one cell up to that many.
-- Each zone has just the stations that are on its cells, once each.
+- Each zone has just the stations that are on its cells, once each. With `--station-zones`, a zone
+  that has a station has no other cell.
 - No station can reach any cell of a sealed zone, and every station can reach every cell of the
-  others. With no stations, no zone is sealed.
-- Every station can reach every other through aisles. The route may cross another station's cell, so
-  without rows, a robot that's parked on one station can cut others off.
+  others. With no stations, or with rows, no zone is sealed.
+- With rows, a zone that's marked narrow has only narrow cells, and any other zone has none. Without
+  rows, no zone is marked narrow.
+- `--station-zones` changes no rack, station or cleared rack, and a zone that has no station keeps its
+  cells and marks. It merges no zones, and splits a zone's other cells only where its stations cut
+  them apart.
+
+**Stations and racks**
 - A floor has the size and the stations that were asked for, with none on a rack and no two on one
-  cell. Without rows, it's refused just if there are more stations than aisle cells, counted before
-  any rack is cleared.
-- The racks that are reported as cleared are exactly the ones that were removed. None is cleared if
-  the stations could already reach each other.
+  cell. With rows, no rack or station is on a lane.
+- Every station can reach every other through aisles. The route may cross another station's cell, so
+  without rows, a robot that's parked on one station can cut others off. With rows, even with a robot
+  parked on every station, a robot can drive from any other aisle cell to a cell beside any rack or
+  station.
+- The racks that the floor lists as cleared are exactly the ones that were removed. None is cleared if
+  the stations could already reach each other, or if there are rows.
 - Each station in turn is joined to the first by clearing the fewest racks that could do it, given
   the earlier passages. No other rack is cleared, and every station can reach every cleared cell.
-  That may not be the fewest for the whole floor: a later passage can make an earlier rack needless.
-- Without rows, no zone is marked narrow.
+  That may not be the fewest for the whole floor, since a later passage can make an earlier rack
+  needless.
+- Without rows, a floor is refused just if it has more stations than aisle cells, counted before any
+  rack is cleared. With rows, it's refused just if its racks and stations outnumber the bays, and the
+  refusal carries the highest density that fits, if any does.
 
-With rows, all of the above holds, and so do these:
-- No rack or station is on a lane, no rack is cleared and no zone is sealed.
-- Even with a robot parked on every station, a robot can drive from any other aisle cell to a cell
-  beside any rack or station.
-- A zone that's marked narrow has only narrow cells, and any other zone has none.
-- A floor is refused just if its racks and stations outnumber the bays. The refusal carries the
-  highest density that fits, if any does. Its wording is only tested.
-
-With `--station-zones`, all of the above holds, with rows and without, and so do these:
-- The zone that has a station has no other cell.
-- The racks, the stations and the cleared racks are the same as without the option, and a zone that
-  had no station has the same cells and marks.
-- No zones are merged, and a zone's other cells are split up only where its stations cut them apart.
-
-When floors are saved:
+**Saving and reporting**
 - Each file is saved whole or not at all.
 - A floor's folder is opened once, and no file in it is reached by a path.
 - Neither of a floor's old files is removed or replaced until both new ones are written and synced.
-- Only a file that's about to be saved again is removed. That it's the picture is only tested. If the
-  save then fails, the floor is left with its text and no picture.
+- Of a floor's old files, only one that's about to be saved again is removed.
 - A floor's line is printed only after both of its files are saved.
 - After a save fails, no other begins, and the exit code isn't 0.
-
-A floor that's been printed or saved gets one warning if more than half of its aisle cells are sealed.
-No other floor gets any. The counts are of all its aisle cells, and of those that no station can
-reach. That they reach standard error in the line that's shown above is only tested.
+- A floor that's been printed or saved gets one warning if more than half of its aisle cells are
+  sealed, and no other floor gets any. The warning that's made for it counts all its aisle cells, and
+  those that no station can reach.
 
 The compiler also checks that generating, listing and drawing can't use the clock, the system's
 randomness or any other input.
 
-The proofs of a floor begin once the options are read, and stop at the floor in memory. Reading the
-command line, writing the text and the SVG, and naming their files are only tested. The proofs don't
-say which cells the noise picks for racks, and they rely on the claims of Stet's libraries. They're
-about runs that finish, and don't rule out a crash or running out of memory.
+The proofs rely on the claims of Stet's libraries. They're about runs that finish, and don't rule out
+a crash or running out of memory. An index or a sum that the compiler couldn't prove safe is checked
+where it's used, and the options' ranges are checked as they're read.
 
 ## What's only tested
-- Writing the text. A separate reader checks the text of generated floors for the rules above and
-  for the order of its lines and cells. The fewest racks aren't checked there, but against a plain
-  search, with up to 14 stations.
-- The SVG. It's parsed as XML, and its zones, borders, numbers, sealed color, stripes, stations,
-  cleared racks, caption and size are compared with the text. No test renders it, so how its styles
-  look is unchecked, and that its caption fits is judged from the widths of one font's letters.
-- What's on the disk after saving, and the exit code. A batch is run on a simulated machine with a
-  folder in each file's way, a disk that fills up, disk errors, kills and power cuts, and beside
-  other runs. Its folder is also moved or replaced before each file operation. That includes the
-  checks that a picture shows the floor in the text beside it, and that hidden files are cleared away.
-- A saved floor's line, and that its counts are plain digits.
-- That the command line's options reach the floor, and that wrong ones are refused.
-- That the density is met to the nearest cell, racks form blobs and a seed repeats its floor.
-- That with rows, racks take the bays that would be filled first without them.
-- That floors without rows are saved as they were before rows were added, by a checksum of five.
-- That chargers go on the wall and picking stations beside a rack, and how they're named.
-- That zones are compact, and no two that touch would have fit in one, unless just one is narrow.
-  That's without `--station-zones`.
-- That station zones are numbered in reading order. Their text is compared with a plain model's.
+**The command line.** Tests check that each option reaches the floor, that wrong ones are refused, and
+how a refusal is worded.
 
-## What's checked at run time
-The options' ranges are checked as they're read. An index or a sum that the compiler couldn't prove
-safe is checked where it's used, and would stop the program with exit code 101.
+**The shape of a floor.** Tests check that the density is met to the nearest cell, that racks form
+blobs, and that with rows they take the bays that would be filled first without them. They check that
+chargers go on the wall and picking stations beside a rack, and how stations are named. They check
+that zones are compact and numbered in reading order. Without `--station-zones`, no two zones that
+touch would have fit in one, unless just one is narrow. With it, the zones are compared with a plain
+model's. A seed is tested to keep its floor, by exact texts and by checksums of saved files.
+
+**The text.** A separate reader checks the text of generated floors for the rules above, and for the
+order of its lines and cells. That the fewest racks are cleared isn't checked there, but against a
+plain search, with up to 14 stations.
+
+**The picture.** It's parsed as XML, and its zones, borders, numbers, sealed color, stripes, stations,
+cleared racks, caption and size are compared with the text. No test renders it, so how its styles look
+is unchecked, and that its caption fits is judged from the widths of one font's letters.
+
+**What's on the disk after a save.** A batch is run on a simulated machine with a folder in each
+file's way, a disk that fills up, disk errors, kills and power cuts, and beside other runs. Its folder
+is also moved or replaced before each file operation. These tests check the files' names and the exit
+code, that a picture shows the floor in the text beside it, and that hidden files are cleared away.
+They also check that the old file that's removed is the picture, so that a save that fails after that
+leaves a text with no picture.
+
+**The reports.** Tests check a saved floor's line, that the warning reaches standard error as it's
+shown above, and that the counts in both are plain digits.

@@ -97,6 +97,7 @@ fn deliver(made: Floor, out: Path?) {
   if report.warning(made) is some(line) { io.print_error(line) }
 }
 
+// This is public so that command.tests can run it.
 pub fn main() -> u8 {
   claim if result == 0 { saving.save_pair never failed }
 

@@ -3,18 +3,6 @@ import server/scenarios { CommandResult, main_host, read_file, run_command, writ
 import ./command { expect_prints, with_tool }
 import ./picture_checks { check_picture }
 
-test "station zones don't change what's refused" with scenarios {
-  with_tool(() => {
-    (arguments, message) = each(
-      ("--width 2 --height 1 --density 0 --picking 2 --charging 1", "too many stations"),
-      ("--row-length 8 --lane-width 2", "too few bays"),
-    )
-    outcome = run_command("{arguments} --station-zones")
-    expect outcome.exit_code == 1 and outcome.stdout == "" and outcome.stderr.contains(message)
-    expect outcome == run_command(arguments)
-  })
-}
-
 test "each option reaches the floor, and has the default that README.md gives" with scenarios {
   with_tool(() => {
     given = "--seed 2 --width 9 --height 8 --density 7 --capacity 6 --picking 5 --charging 4"
@@ -32,6 +20,15 @@ test "the options for rows reach the floor, and a lane is 1 wide by default" wit
     expect run_command("--density 30 --row-length 8").stdout.lines()[0]
       == "{start} row-length 8 lane-width 1"
   })
+}
+
+test "saves the batch that README.md shows" with scenarios {
+  expected = """
+    floor-1: 86 zones, 9 stations, 1 rack cleared at 30,29
+    floor-2: 84 zones, 9 stations, 1 rack cleared at 23,11
+    floor-3: 83 zones, 9 stations, 5 racks cleared at 26,4 27,4 27,5 37,27 38,27
+    """
+  expect_prints("--count 3 --out floors", expected)
 }
 
 test "saves a floor as text and SVG, and says which racks it cleared" with scenarios {
@@ -109,6 +106,18 @@ test "refuses what doesn't fit in the bays, and makes no folder for it" with sce
     expect run_command(arguments + each("", " --out floors"))
       == CommandResult { exit_code: 1, stderr: "depot: {message}\n" }
     expect not main_host().edit_disk(disk => disk.is_folder("floors"))
+  })
+}
+
+test "station zones don't change what's refused" with scenarios {
+  with_tool(() => {
+    (arguments, message) = each(
+      ("--width 2 --height 1 --density 0 --picking 2 --charging 1", "too many stations"),
+      ("--row-length 8 --lane-width 2", "too few bays"),
+    )
+    outcome = run_command("{arguments} --station-zones")
+    expect outcome.exit_code == 1 and outcome.stdout == "" and outcome.stderr.contains(message)
+    expect outcome == run_command(arguments)
   })
 }
 
