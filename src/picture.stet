@@ -34,16 +34,16 @@ table Entry    | text: Str      | width: Int | lead: Str {
   narrow_zone  | "narrow zone"  | 120        | ""
 }
 
-// The legend's entries, and the patterns that they need beyond those in definitions.svg.
-data Legend { entries: List<Entry>, patterns: Html }
+// `patterns` is what the entries need beyond definitions.svg.
+data Legend { width: Int, entries: List<Html>, patterns: Html }
 
 // Only a floor with rows has narrow zones, and so stripes.
-fn legend_for(floor: Floor) -> Legend {
-  if floor.recipe.rows is none {
-    Legend { entries: Entry.all.filter(entry => entry != :narrow_zone), patterns: "" }
-  } else {
-    Legend { entries: Entry.all, patterns: palette.stripe_patterns() }
-  }
+const plain_legend = lay_out(Entry.all.filter(entry => entry != :narrow_zone), patterns: "")
+const rows_legend = lay_out(Entry.all, palette.stripe_patterns())
+
+fn lay_out(entries: [Entry], patterns: Html) -> Legend {
+  drawn = List.filled_by(entries.size, at => legend_entry(entries[at], width_of(entries[..at])))
+  Legend { width: width_of(entries), entries: drawn, patterns }
 }
 
 fn width_of(entries: [Entry]) -> Int { entries.sum(entry => entry.width) }
@@ -51,8 +51,8 @@ fn width_of(entries: [Entry]) -> Int { entries.sum(entry => entry.width) }
 pub fn render(floor: Floor) -> Text uses nothing {
   recipe = floor.recipe
   (map_width, map_height) = (recipe.width * cell_size, recipe.height * cell_size)
-  legend = legend_for(floor)
-  header_width = max(width_of(legend.entries), caption(floor).char_count() * caption_letter_width)
+  legend = if recipe.rows is none { plain_legend } else { rows_legend }
+  header_width = max(legend.width, caption(floor).char_count() * caption_letter_width)
   width = max(map_width, header_width) + 2 * margin
   height = header_height + map_height + margin
   zones = floor.zoning.zones.ids()
@@ -61,7 +61,7 @@ pub fn render(floor: Floor) -> Text uses nothing {
     <svg xmlns="http://www.w3.org/2000/svg" width="{width}" height="{height}" viewBox="0 0 {width} {height}">
     <title>Depot floor {recipe.seed}</title>
     {definitions}{legend.patterns}<rect width="{width}" height="{height}" fill="#fff"/>
-    {header(floor, legend.entries)}
+    {header(floor, legend)}
     <g transform="translate({margin} {header_height})">
     <rect width="{map_width}" height="{map_height}" fill="url(#rack)"/>
     {zones.map(id => zone_shape(floor, id, colors[floor.zoning.zones.position_of(id)]))}
@@ -90,12 +90,11 @@ fn caption(floor: Floor) -> Text {
 }
 
 // Returns the caption and the legend.
-fn header(floor: Floor, entries: [Entry]) -> Html {
-  drawn = List.filled_by(entries.size, at => legend_entry(entries[at], width_of(entries[..at])))
+fn header(floor: Floor, legend: Legend) -> Html {
   """
     <g transform="translate({margin} 0)">
     <text class="caption" y="30">{caption(floor)}</text>
-    <g class="legend" transform="translate(0 44)">{drawn}
+    <g class="legend" transform="translate(0 44)">{legend.entries}
     </g>
     </g>
     """
